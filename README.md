@@ -1,0 +1,3 @@
+# hush
+
+Wraps a scheduled command, and prints something only when its trouble is new, has changed, has lasted too long or has cleared.

@@ -1,0 +1,78 @@
+// Runs the wrapped command, and captures what it prints.
+import children
+import exec
+import unix
+
+pub type Status = exited(Int) | killed(Int) | not_found | not_started(reason: Text)
+
+pub data Run { status: Status, stdout: List<u8>, stderr: List<u8> }
+
+pub fn Status.is_success(self) -> Bool { self is :exited(0) }
+
+// Returns the exit code that a shell would give.
+pub fn Status.exit_code(self) -> u8 {
+  match self {
+    :exited(code) => u8(code)
+    :killed(signal) => u8(128 + signal)
+    :not_started(_) => 126
+    :not_found => 127
+  }
+}
+
+pub fn Status.describe(self) -> Text {
+  match self {
+    :exited(code) => "exit code {code}"
+    :killed(signal) => "killed by {signal_name(signal)}"
+    :not_found => "command not found"
+    :not_started(reason) => "couldn't start: {reason}"
+  }
+}
+
+fn signal_name(number: Int) -> Text {
+  signal = unix.SignalKind.of_number(number) else return "signal {number}"
+  "SIG{signal.name.upper_ascii()}"
+}
+
+// How long output is still read after the job exits. That's enough for a `tee` to finish, and a
+// daemon that the job started can't hold back the report.
+const leftover_output_wait = 2s
+
+pub fn run(program: Setting, arguments: [Text]) -> Run {
+  options = exec.Start {
+    input: :inherit,
+    output: :pipe,
+    error: :pipe,
+    group: :new_session,
+    passes_inherited_fds: true,
+  }
+
+  // The streams are kept apart, so that their timing can't change the order of what's captured.
+  var stdout = List<u8>(), stderr = List<u8>()
+  var running = children.Children<Int>.new(max_queued_bytes: 0)
+  started = exec.start(exec.any_program(program, arguments), options)
+  _ = running.add(0, started, stop: exec.StopOptions { read_after: leftover_output_wait })
+
+  loop {
+    running.wait()
+    while running.next() is some(event) {
+      match event {
+        :output(_, chunk) => stdout.extend(chunk)
+        :error(_, chunk) => stderr.extend(chunk)
+        :exited(_, result) => return Run { status: status_of(result.status), stdout, stderr }
+        :writable(_) => {}
+      }
+    }
+  }
+}
+
+fn status_of(status: exec.ExitStatus) -> Status {
+  match status {
+    :exited(code) => :exited(code)
+    :killed(signal) => :killed(signal)
+    :failed(:missing) => :not_found
+    :failed(cause) => :not_started("{cause}")
+    :not_runnable => :not_started("it isn't a program, or a script with a #! line")
+    :timed_out | :needs_terminal | :too_large | :canceled =>
+      panic("the job has no limits and no terminal, and nothing cancels it")
+  }
+}
