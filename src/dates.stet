@@ -1,0 +1,151 @@
+// Finds dates and times in a line of a job's output. Each function takes a position in the line,
+// and returns where the thing that starts there ends, or none if there isn't one.
+
+// In a shape, a space stands for a run of spaces, and these letters stand for a field:
+//
+//   Y  a year, 1900 to 2099     y  any two digits
+//   M  a month, 01 to 12        N  a month's name
+//   D  a day, 01 to 31          d  a day, with one digit or two
+//   H  an hour, 00 to 23        h  an hour, with one digit or two
+//   m  minutes or seconds       #  a run of digits
+//   W  a weekday's name         z  a time zone's name
+//   p  AM or PM
+//
+// The first shape of a list that fits is used, so longer ones come first.
+const weekday_shapes: List<Text> = ["W, ", "W "]
+
+const date_shapes: List<Text> = [
+  "Y-M-D", "Y/M/D", "Y.M.D", "Y_M_D", "YMDHmm", "YMDHm", "YMD",
+  "d/d/Y", "d-d-Y", "D.M.Y", "D/D/y",
+  "d N Y", "d/N/Y", "d-N-Y", "N d, Y", "N d Y", "N d", "d N",
+]
+
+const time_shapes: List<Text> = ["h:m:m.#", "h:m:m,#", "h:m:m", "H:m"]
+const date_time_separators: List<Text> = ["T", " at ", ", ", " ", "_", "-", ":"]
+
+const file_name_time_shapes: List<Text> = [
+  "THmm", "_Hmm", "-Hmm", "TH-m-m", "_H-m-m", "-H-m-m", "THm", "_Hm", "-Hm", "_H-m", "-H-m",
+]
+
+const zone_shapes: List<Text> = ["Z", " z", "+H:m", "-H:m", "+Hm", "-Hm", " +Hm", " -Hm"]
+
+const months =
+  "January February March April May June July August September October November December"
+
+const weekdays = "Monday Tuesday Wednesday Thursday Friday Saturday Sunday"
+const zones = "UTC GMT BST WET WEST CET CEST EET EEST EST EDT CST CDT MST MDT PST PDT AEST AEDT"
+
+const digits = ascii_set("0123456789")
+const letters = ascii_set_where(c => c is 'a'..='z' | 'A'..='Z')
+
+// Finds a date, with the weekday before it and the time after it if it has them.
+pub fn date_end(line: [u8], at: Size) -> Size? {
+  end = try first_shape_end(line, skip_shape(line, at, weekday_shapes), date_shapes)
+  if first_shape_end(line, end, date_time_separators) is some(start)
+      and time_end(line, start) is some(after_time) {
+    // date(1) puts the year last. After a date in digits, such a number is something else.
+    if line[at].is_digit() { return after_time }
+    return shape_end(line, after_time, " Y") else after_time
+  }
+
+  skip_shape(line, end, file_name_time_shapes)
+}
+
+// Finds a time of day that stands without a date.
+pub fn lone_time_end(line: [u8], at: Size) -> Size? {
+  end = try time_end(line, at)
+
+  // These look like times: main.c:12:34, 10.0.0.12:22 and the start of 00:11:22:33:44:55.
+  follows_other_fields = line.get(at - 1) is some(':' | '.')
+  has_more_fields = line.get(end) == ':' and line.get(end + 3) == ':'
+  if follows_other_fields or has_more_fields { none } else { end }
+}
+
+// Finds a Unix time, in seconds or milliseconds. Only one within a week of `now` counts, since any
+// other number of that length is likelier to be a size or an id.
+pub fn unix_time_end(line: [u8], at: Size, now: Moment) -> Size? {
+  end = line.skip(at, digits)
+  if end - at is not 10 | 13 { return none }
+  seconds = try line[at..at + 10].to_int()
+  if (Duration.from_seconds(seconds) - (now - Moment.epoch())).abs() > 7 * 24h { return none }
+  shape_end(line, end, ".#") else end
+}
+
+const elapsed_prefixes: List<Text> = ["after ", "took ", " in "]
+const elapsed_units: List<Text> = ["ms", "milliseconds", "s", "sec", "secs", "second", "seconds"]
+
+// Finds the time that something took, as in curl's "Failed to connect after 12 ms".
+pub fn elapsed_time_end(line: [u8], at: Size) -> Size? {
+  if not elapsed_prefixes.any(prefix => line[..at].ends_with(prefix)) { return none }
+  start = try first_shape_end(line, at, ["#.# ", "#.#", "# ", "#"])
+  end = line.skip(start, letters)
+  if elapsed_units.any(unit => unit.bytes == line[start..end]) { end } else { none }
+}
+
+fn time_end(line: [u8], at: Size) -> Size? {
+  end = try first_shape_end(line, at, time_shapes)
+  skip_shape(line, shape_end(line, end, " p") else end, zone_shapes)
+}
+
+fn skip_shape(line: [u8], at: Size, shapes: [Text]) -> Size {
+  first_shape_end(line, at, shapes) else at
+}
+
+fn first_shape_end(line: [u8], at: Size, shapes: [Text]) -> Size? {
+  for shape in shapes {
+    if shape_end(line, at, shape) is some(end) { return end }
+  }
+
+  none
+}
+
+// A shape doesn't fit if it would end in the middle of a number or a word.
+fn shape_end(line: [u8], at: Size, shape: Str) -> Size? {
+  var end = at
+  for field in shape.bytes { end = try field_end(line, end, field) }
+  if is_inside_run(line, end) { none } else { end }
+}
+
+// Whether `at` is between two digits, or between two letters.
+pub fn is_inside_run(line: [u8], at: Size) -> Bool {
+  (some(before), some(after)) = (line.get(at - 1), line.get(at)) else return false
+  (before.is_digit() and after.is_digit()) or (before.is_letter() and after.is_letter())
+}
+
+fn field_end(line: [u8], at: Size, field: u8) -> Size? {
+  match field {
+    'Y' => number_end(line, at, 4, 1900, 2099)
+    'y' => number_end(line, at, 2, 0, 99)
+    'M' => number_end(line, at, 2, 1, 12)
+    'D' => number_end(line, at, 2, 1, 31)
+    'd' => number_end(line, at, 2, 1, 31) else number_end(line, at, 1, 1, 9)
+    'H' => number_end(line, at, 2, 0, 23)
+    'h' => number_end(line, at, 2, 0, 23) else number_end(line, at, 1, 0, 9)
+    'm' => number_end(line, at, 2, 0, 60)
+    'N' => name_end(line, at, months)
+    'W' => name_end(line, at, weekdays)
+    'z' => name_end(line, at, zones)
+    'p' => name_end(line, at, "AM PM am pm")
+    '#' => run_end(line, at, digits)
+    ' ' => run_end(line, at, " ")
+    else => if line.get(at) == field { at + 1 } else { none }
+  }
+}
+
+fn number_end(line: [u8], at: Size, width: Size, low: Int, high: Int) -> Size? {
+  number = try (try line.slice(at, at + width)).parse_digits(10)
+  if low <= number <= high { at + width } else { none }
+}
+
+// Finds one of `names`, whole or as its first three letters.
+fn name_end(line: [u8], at: Size, names: Str) -> Size? {
+  end = try run_end(line, at, letters)
+  word = line[at..end]
+  is_name = names.words().any(name => name.bytes == word or name.bytes.first_items(3) == word)
+  if is_name { end } else { none }
+}
+
+fn run_end(line: [u8], at: Size, set: AsciiSet) -> Size? {
+  end = line.skip(at, set)
+  if end > at { end } else { none }
+}

@@ -1,0 +1,32 @@
+// Replaces the parts of a line that differ between two runs with the same trouble.
+import ./dates
+
+// What's known about a run, which helps to tell those parts from the rest.
+pub data Context { now: Moment }
+
+data Match { end: Size, mask: Str }
+
+pub fn mask(line: [u8], context: Context) -> List<u8> {
+  var masked = List<u8>(), at: Size = 0
+  while at < line.size {
+    if match_at(line, at, context) is some(found) {
+      masked.extend(found.mask)
+      at = found.end
+    } else {
+      masked.push(line[at])
+      at += 1
+    }
+  }
+
+  masked
+}
+
+fn match_at(line: [u8], at: Size, context: Context) -> Match? {
+  if dates.is_inside_run(line, at) { return none }
+  if dates.date_end(line, at) is some(end) { return Match { end, mask: "<date>" } }
+
+  time_end = dates.lone_time_end(line, at)
+    else dates.unix_time_end(line, at, context.now)
+    else dates.elapsed_time_end(line, at)
+  Match { end: try time_end, mask: "<time>" }
+}

@@ -1,0 +1,65 @@
+import time
+
+const example = Context { now: Moment.from_seconds(1_799_215_571) }  // 2027-01-06 06:06:11 UTC
+
+fn masked(line: Str) -> Text { mask(line, example).utf8_lossy() }
+
+test "the usual ways to write a date are masked whole" {
+  date = each(
+    "2027-01-06",
+    "2027/01/06 06:06:11",
+    "2027-01-06T06:06:11.123456+01:00",
+    "2027-01-06 06:06:11,532",
+    "2027-01-06T06:06:11Z",
+    "20270106T060611",
+    "20270106060611",
+    "2027-01-06_06-06-11",
+    "06/Jan/2027:06:06:11 +0000",
+    "1/6/2027 6:06:11 PM",
+    "06.01.2027",
+    "01/06/27",
+    "Jan  6 06:06:11",
+    "Wed Jan  6 06:06:11 CET 2027",
+    "January 6, 2027 at 06:06",
+    "Wed, 06 Jan 2027 06:06:11 GMT",
+    "Wed 06 Jan 2027 06:06:11 AM UTC",
+  )
+  expect masked("[{date}] failed") == "[<date>] failed"
+}
+
+expect masked("backup-20270106-0606.tar.gz is short") == "backup-<date>.tar.gz is short"
+expect masked("06:06:11: gave up at 06:07") == "<time>: gave up at <time>"
+expect masked("ts=1799215570.25 dump-1799215571000.sql") == "ts=<time> dump-<time>.sql"
+expect masked("port 443 after 12 ms, took 1.5s") == "port 443 after <time>, took <time>"
+
+test "numbers that tell one problem from another are kept" {
+  line = each(
+    "HTTP 503",
+    "exit status 12",
+    "main.c:12:34: error",
+    "10.0.0.12:22",
+    "192.168.1.20",
+    "00:11:22:33:44:55",
+    "version 1.2.30",
+    "wrote 1073741824 bytes",
+    "order 20271399",
+    "found in 3 shards",
+    "May not connect",
+    "Marker 5",
+    "invoice 120270106",
+  )
+  expect masked(line) == line
+}
+
+expect masked("06:06:11 POST /a") == "<time> POST /a"
+expect masked("2027-01-06 06:06:11 2003 (HY000)") == "<date> 2003 (HY000)"
+
+test "any moment is masked, as the library writes it" (seconds: u32) {
+  moment = Moment.from_seconds(Int(seconds) % 4_102_444_800)  // This is before the year 2100.
+  expect masked("{time.format(moment)} x {time.format_http(moment)}") == "<date> x <date>"
+}
+
+test "any bytes can be masked, and a line without digits is left alone" (line: List<u8>) {
+  result = mask(line, example)
+  if not line.any(byte => byte.is_digit()) { expect result == line }
+}
