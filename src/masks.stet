@@ -1,8 +1,14 @@
 // Replaces the parts of a line that differ between two runs with the same trouble.
 import ./dates
+import ./pids
+import ./temp_names
 
 // What's known about a run, which helps to tell those parts from the rest.
-pub data Context { now: Moment }
+pub data Context {
+  now: Moment,
+  job_pid: Int? = none,
+  temp_folder: Text? = none,  // $TMPDIR, without a slash at its end
+}
 
 data Match { end: Size, mask: Str }
 
@@ -23,10 +29,16 @@ pub fn mask(line: [u8], context: Context) -> List<u8> {
 
 fn match_at(line: [u8], at: Size, context: Context) -> Match? {
   if dates.is_inside_run(line, at) { return none }
+  if temp_names.temp_name_end(line, at, context.temp_folder) is some(end) {
+    return Match { end, mask: "<temp>" }
+  }
+
   if dates.date_end(line, at) is some(end) { return Match { end, mask: "<date>" } }
 
   time_end = dates.lone_time_end(line, at)
     else dates.unix_time_end(line, at, context.now)
     else dates.elapsed_time_end(line, at)
-  Match { end: try time_end, mask: "<time>" }
+  if time_end is some(end) { return Match { end, mask: "<time>" } }
+
+  Match { end: try pids.pid_end(line, at, context.job_pid), mask: "<pid>" }
 }

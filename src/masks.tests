@@ -1,6 +1,10 @@
 import time
 
-const example = Context { now: Moment.from_seconds(1_799_215_571) }  // 2027-01-06 06:06:11 UTC
+const example = Context {
+  now: Moment.from_seconds(1_799_215_571),  // 2027-01-06 06:06:11 UTC
+  job_pid: 4711,
+  temp_folder: "/scratch",
+}
 
 fn masked(line: Str) -> Text { mask(line, example).utf8_lossy() }
 
@@ -59,7 +63,50 @@ test "any moment is masked, as the library writes it" (seconds: u32) {
   expect masked("{time.format(moment)} x {time.format_http(moment)}") == "<date> x <date>"
 }
 
-test "any bytes can be masked, and a line without digits is left alone" (line: List<u8>) {
+test "a process number is masked where the line says that it is one" {
+  line = each(
+    "sshd[@]: no",
+    "pid @",
+    "(PID=@)",
+    `"pid": @,`,
+    "parent_pid=@",
+    "Process @ died",
+    "kill: (@) - No such process",
+    "/proc/@/status",
+    "run.sh: line 3: @ Killed   sort",
+  )
+  expect masked(line.replace("@", "812")) == line.replace("@", "<pid>")
+}
+
+expect masked("lock.4711 is held by 4711, not 47110") == "lock.<pid> is held by <pid>, not 47110"
+
+test "other numbers aren't taken for process numbers" {
+  line = each("SQLSTATE[23000]: no", "make[1]: no", "rows[812] is bad", "[404] gone", "rapid 812")
+  expect masked(line) == line
+}
+
+test "a temporary name is masked, and the rest of its path is kept" {
+  (folder, name) = each(
+    ("/tmp/", "backup.x7GqLw"),
+    ("/tmp/", "dumpabcdef"),
+    ("/var/tmp/", "sort812.txt"),
+    ("/scratch/", "a1"),
+    ("", "tmp.abcdefghij"),
+    ("/srv/", "tmpk3_9xw1z.csv"),
+    ("/srv/", "data.812.tmp"),
+    ("/srv/", "data.tmp.x7GqLw"),
+  )
+  expect masked("open '{folder}{name}/users.csv': no") == "open '{folder}<temp>/users.csv': no"
+}
+
+test "names that a person chose are kept" {
+  line =
+    each("/tmp/users.csv", "/tmp/db.tar.gz", "/srv/x7GqLw", "tmpfs is full", "data.tmp", "/tmp")
+  expect masked(line) == line
+}
+
+test "any bytes can be masked, and a line with nothing to mask is left alone" (line: List<u8>) {
   result = mask(line, example)
-  if not line.any(byte => byte.is_digit()) { expect result == line }
+  may_have_temp_name = line.contains("tmp") or line.contains("/")
+  if not may_have_temp_name and not line.any(byte => byte.is_digit()) { expect result == line }
 }
