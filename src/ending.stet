@@ -1,0 +1,57 @@
+// Reduces a failed run to what the history keeps of it.
+import codec
+import printf
+import sha256 { Sha256 }
+import ./job { Run }
+import ./masks
+
+pub data Ending {
+  fingerprint: Text,  // Two failures are the same problem if these are equal.
+  summary: Text,      // This one line stands for the problem in later notices.
+}
+
+// The last lines are only looked for in this much of the end of a stream.
+pub const max_ending_bytes = 1 << 20
+
+const fingerprint_bytes = 16
+const summary_bytes = 160
+
+// Each stream has last lines of its own. A program often flushes its standard output as it exits,
+// and in one merged stream that would push its error message out of the ending.
+pub fn of_run(run: Run, line_count: Size, context: masks.Context) -> Ending {
+  var hash = Sha256.new()
+  hash.add("{run.status.describe()}\n")
+  for stream in [run.stderr[..], run.stdout[..]] {
+    for line in last_lines(stream, line_count) {
+      hash.add(masks.mask(line, context))
+      hash.add("\n")
+    }
+
+    hash.add("\n")  // No line is blank, so this marks the end of the stream.
+  }
+
+  Ending { fingerprint: codec.hex(hash.digest()[..fingerprint_bytes]), summary: summary_of(run) }
+}
+
+fn summary_of(run: Run) -> Text {
+  status = run.status.describe()
+  lines = last_lines(run.stdout, 1) + last_lines(run.stderr, 1)
+  line = lines.last() else return status
+  shown = line.first_items(summary_bytes).trim_partial_char().utf8_lossy()
+  ellipsis = if line.size > summary_bytes { "..." } else { "" }
+  "{status}: {printf.replace_control_chars(shown)}{ellipsis}"
+}
+
+// Returns the last `count` lines that aren't blank, trimmed and in order.
+fn last_lines(stream: [u8], count: Size) -> List<[u8]> {
+  var lines = List<[u8]>(), rest = stream.last_items(max_ending_bytes)
+  while lines.size < count and not rest.is_empty() {
+    newline = rest.find_last('\n') else -1
+    line = rest[newline + 1..].trim()
+    if not line.is_empty() { lines.push(line) }
+    rest = rest[..max(newline, 0)]
+  }
+
+  lines.reverse()
+  lines
+}

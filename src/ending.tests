@@ -1,0 +1,53 @@
+fn ending(stderr: Str, stdout: Str = "", status: job.Status = :exited(1)) -> Ending {
+  run = Run { status, stdout: stdout.bytes, stderr: stderr.bytes }
+  of_run(run, 2, masks.Context { now: Moment.epoch() })
+}
+
+fn fingerprint(stderr: Str, stdout: Str = "", status: job.Status = :exited(1)) -> Text {
+  ending(stderr, stdout, status).fingerprint
+}
+
+test "dates, process numbers, temporary names and earlier lines don't change a fingerprint" {
+  expect fingerprint("a\nJan  6 06:06:11 db[812]: can't write\n/tmp/x7Gq: full\n")
+    == fingerprint("b\nFeb 17 23:00:00 db[90210]: can't write\r\n\n/tmp/Lw2p: full")
+}
+
+test "the status, each of the last lines and its stream all change a fingerprint" {
+  fingerprints = [
+    fingerprint("a\nb"),
+    fingerprint("x\nb"),
+    fingerprint("a\nx"),
+    fingerprint("b\na"),
+    fingerprint("ab"),
+    fingerprint("a", stdout: "b"),
+    fingerprint("", stdout: "a\nb"),
+    fingerprint("a\nb", status: :exited(9)),
+    fingerprint("a\nb", status: :killed(9)),
+  ]
+  expect Set.of(fingerprints).size == fingerprints.size
+}
+
+test "a long standard output doesn't hide a new error" {
+  progress = "copying\n".repeat(1000)
+  expect fingerprint("disk full", progress) != fingerprint("no route", progress)
+}
+
+test "a summary is one short line, from standard error if that has any" {
+  expect ending("").summary == "exit code 1"
+  expect ending(" \n", stdout: "a\nb\n").summary == "exit code 1: b"
+  expect ending("x\ry\n", stdout: "b").summary == "exit code 1: x\u{fffd}y"
+  expect ending("a" + "é".repeat(100)).summary == "exit code 1: a{"é".repeat(79)}..."
+}
+
+table Piece | text: Str {
+  word      | "a"
+  space     | " "
+  newline   | "\n"
+}
+
+test "the last lines match a plain model" (pieces: List<Piece>, count: u8) {
+  text = pieces.map(piece => piece.text).join("")
+  lines = text.split('\n').map(line => line.trim()).filter(line => line != "")
+  expect last_lines(text, count).map(line => line.utf8_lossy())
+    == lines.last_items(count).map(line => "{line}")
+}
