@@ -2,13 +2,13 @@
 //
 // A silenced failure is counted in one place at a time: first in its open incident, and then in
 // the notice that closes or resets that incident, until the notice has been printed.
+import json { Json }
 import ./ending { Ending }
 
 // The failures that have one fingerprint.
 pub data Incident {
   fingerprint: Text,
   summary: Text,
-  first_seen: Moment,
   last_seen: Moment,
   failures: Size = 1,
   silenced: Size = 0,  // those that weren't printed, and that no notice has counted yet
@@ -29,6 +29,10 @@ pub type History {
   pub readonly outage: Outage? = none,
   pub readonly unsent: List<Notice> = [],  // These may not have been printed yet.
 }
+
+pub History is Json { is_saved = true }
+
+pub fn History.new() -> History { History {} }
 
 // What to do about a failure. All but a silenced one are printed in full.
 pub type Verdict = new | changed | reminded | silenced
@@ -123,12 +127,7 @@ pub fn History.take_unsent(edit self) -> List<Notice> {
 }
 
 fn incident_for(ending: Ending, now: Moment) -> Incident {
-  Incident {
-    fingerprint: ending.fingerprint,
-    summary: ending.summary,
-    first_seen: now,
-    last_seen: now,
-  }
+  Incident { fingerprint: ending.fingerprint, summary: ending.summary, last_seen: now }
 }
 
 fn Outage.add_failure(edit self, ending: Ending, now: Moment, is_reminder_due: Bool) -> Verdict {

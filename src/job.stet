@@ -5,7 +5,7 @@ import unix
 
 pub type Status = exited(Int) | killed(Int) | not_found | not_started(reason: Text)
 
-pub data Run { status: Status, stdout: List<u8>, stderr: List<u8> }
+pub data Run { status: Status, stdout: List<u8>, stderr: List<u8>, pid: Int? = none }
 
 pub fn Status.is_success(self) -> Bool { self is :exited(0) }
 
@@ -51,6 +51,7 @@ pub fn run(program: Setting, arguments: [Text]) -> Run {
   var running = children.Children<Int>.new(max_queued_bytes: 0)
   started = exec.start(exec.any_program(program, arguments), options)
   _ = running.add(0, started, stop: exec.StopOptions { read_after: leftover_output_wait })
+  pid = running.child(0).map(child => Exec.pid(child))
 
   loop {
     running.wait()
@@ -58,7 +59,7 @@ pub fn run(program: Setting, arguments: [Text]) -> Run {
       match event {
         :output(_, chunk) => stdout.extend(chunk)
         :error(_, chunk) => stderr.extend(chunk)
-        :exited(_, result) => return Run { status: status_of(result.status), stdout, stderr }
+        :exited(_, result) => return Run { status: status_of(result.status), stdout, stderr, pid }
         :writable(_) => {}
       }
     }

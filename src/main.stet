@@ -1,36 +1,80 @@
 // hush [OPTIONS] COMMAND [ARGUMENT...]
 import cli
-import printf
+import io
+import settings
 import shlex
-import ./job
-import ./report
+import ./ending
+import ./job { Run }
+import ./masks
+import ./notifier
+import ./report { Report }
+import ./store { Store }
 
 // Runs a scheduled command, and prints something only when its trouble is new, has changed, has
 // lasted too long or has cleared.
 data Options {
-  name: Name?,  // what to call the job, in place of its command line
+  name: Name?,  // the job's name in reports and in the history (default: its command line)
+  remind: Interval = 12h,  // how long a job may keep failing before a reminder
+  lines: Size = 20,  // how many of each stream's last lines tell one failure from another
+  state: cli.File?,  // the folder for histories (default: ~/.local/state/hush)
   command: cli.Setting,
   arguments: cli.Rest,
 }
 
 Options is cli.Cli {
-  name as "-n --name NAME", command as "COMMAND", arguments as "ARGUMENT"
+  name as "-n --name NAME",
+  remind as "-r --remind TIME",
+  lines as "--lines N",
+  state as "--state FOLDER",
+  command as "COMMAND",
+  arguments as "ARGUMENT"
 }
 
 type Name = Text where not it.is_blank(), "can't be blank"
+type Interval = Duration where it > 0s, "has to be more than 0s"
+
+// The exit code if the job succeeded, but what had to be said about it couldn't be printed.
+const lost_report_code: u8 = 125
 
 fn Options.job_name(self) -> Text {
   words = [copy @command.text()] + @arguments.texts()
-  printf.replace_control_chars(@name else shlex.join(words.map(word => word[..])))
+  @name else shlex.join(words.map(word => word[..]))
+}
+
+// Returns none if there's nowhere to keep a history. The job still has to run then.
+fn Options.state_folder(self) -> Path? {
+  @state?.path()
+    else (settings.path("XDG_STATE_HOME/hush") catch _ { none })
+    else (settings.path("HOME/.local/state/hush") catch _ { none })
+}
+
+fn report_run(options: Options, run: Run) fails io.Error {
+  var report = Report.new(options.job_name())
+  folder = options.state_folder() else {
+    if run.status.is_success() { return }
+    report.print_warning("There's no history, so nothing is silenced: set HOME or pass --state")
+    return report.print_failure(:failed, run)
+  }
+
+  store = Store.new(folder, options.job_name())
+  if run.status.is_success() { return notifier.report_success(edit report, store) }
+
+  context = masks.Context {
+    now: Clock.now(),
+    job_pid: run.pid,
+    temp_folder: Env.get("TMPDIR").map(name => copy name.trim_suffix("/")),
+  }
+
+  failure = ending.of_run(run, options.lines, context)
+  notifier.report_failure(edit report, store, run, failure, options.remind)
 }
 
 fn main() -> u8 {
   options = cli.read<Options>("hush") catch e { return cli.report(e) }
   run = job.run(options.command.setting(), options.arguments.texts())
-  if run.status.is_success() { return 0 }
-
-  report.print_failure(options.job_name(), run) catch e {
+  report_run(options, run) catch e {
     Log.line("hush: the report couldn't be printed: {e}")
+    if run.status.is_success() { return lost_report_code }
   }
 
   run.status.exit_code()

@@ -1,11 +1,55 @@
 // Words and prints what the administrator reads.
 import io
+import printf
+import time
+import ./history { Notice }
 import ./job { Run }
 
-pub fn print_failure(job_name: Str, run: Run) {
-  io.write_stdout("FAILED: {job_name}\nEnded with: {run.status.describe()}\n")
+pub table Headline | text: Str {
+  new_failure      | "NEW FAILURE"
+  changed_failure  | "CHANGED FAILURE"
+  still_failing    | "STILL FAILING"
+  recovered        | "RECOVERED"
+  failed           | "FAILED"
+  warning          | "WARNING"
+}
+
+// Prints the sections of one run's report, with a blank line between them.
+pub type Report { job_name: Text, has_printed: Bool = false }
+
+pub fn Report.new(job_name: Str) -> Report {
+  Report { job_name: printf.replace_control_chars(job_name) }
+}
+
+// Prints how a run ended, and all of its output.
+pub fn Report.print_failure(edit self, headline: Headline, run: Run) {
+  @print_section(headline, "Ended with: {run.status.describe()}\n")
   print_stream("standard error", run.stderr)
   print_stream("standard output", run.stdout)
+}
+
+// A notice that `is_late` was saved by an earlier run, which may have printed it.
+pub fn Report.print_notice(edit self, notice: Notice, is_late: Bool) {
+  headline: Headline = match notice.kind {
+    :reminder => :still_failing
+    :recovery => :recovered
+  }
+
+  remark = if is_late {
+    "An interrupted run left this notice, so it may be a repeat.\n"
+  } else {
+    ""
+  }
+
+  @print_section(headline, remark + describe_counts(notice))
+}
+
+pub fn Report.print_warning(edit self, message: Str) { @print_section(:warning, "{message}\n") }
+
+fn Report.print_section(edit self, headline: Headline, body: Str) {
+  gap = if @has_printed { "\n" } else { "" }
+  io.write_stdout("{gap}{headline.text}: {@job_name}\n{body}")
+  @has_printed = true
 }
 
 fn print_stream(title: Str, output: [u8]) {
@@ -13,4 +57,23 @@ fn print_stream(title: Str, output: [u8]) {
   io.write_stdout("\n--- {title} ---\n")
   io.write_stdout(output)
   if not output.ends_with("\n") { io.write_stdout("\n") }
+}
+
+fn describe_counts(notice: Notice) -> Text {
+  outage = notice.outage
+  silenced = outage.incidents.sum(incident => incident.silenced)
+  var text = "Failing from {timestamp(outage.since)} to {timestamp(notice.at)}\n"
+  text.add("Failures: {outage.failures} in all, {silenced} silenced since the last count\n")
+  for incident in outage.incidents {
+    text.add("  - {incident.summary}\n")
+    text.add("    {incident.failures} in all, {incident.silenced} silenced, ")
+    text.add("last at {timestamp(incident.last_seen)}\n")
+  }
+
+  text
+}
+
+// Returns a time such as "2027-01-06 06:06:11 UTC".
+fn timestamp(moment: Moment) -> Text {
+  "{time.format(moment).first_bytes(19).replace("T", " ")} UTC"
 }

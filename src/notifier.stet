@@ -1,0 +1,63 @@
+// Records a finished run in the history, and prints what's due. The order of the saves and the
+// prints is what keeps the rules when a run is cut off between them:
+// - A new failure is printed before it's saved. At worst it's announced again.
+// - A notice with counts is saved before it's printed, and is removed afterward. At worst the next
+//   run prints the same notice, and its counts never go into a second one.
+import ./ending { Ending }
+import ./history { History, Verdict }
+import ./job { Run }
+import ./report { Report }
+import ./store { Store, Unusable }
+
+pub fn report_failure(
+  edit report: Report,
+  store: Store,
+  run: Run,
+  ending: Ending,
+  interval: Duration,
+) {
+  var is_printed = false
+  {
+    _lock = store.lock()
+    var history = resume(edit report, store)
+
+    // The time is read under the lock, so that overlapping runs don't look like a clock set back.
+    verdict = history.record_failure(ending, Clock.now(), interval)
+    if verdict is :new | :changed {
+      report.print_failure(if verdict is :new { :new_failure } else { :changed_failure }, run)
+      is_printed = true
+    }
+
+    save_and_print_notices(edit report, store, history)
+    if verdict is :reminded { report.print_failure(:failed, run) }
+  } catch Unusable(e) {
+    report.print_warning("The history can't be used, so nothing is silenced: {e.reason}")
+    if not is_printed { report.print_failure(:failed, run) }
+  }
+}
+
+pub fn report_success(edit report: Report, store: Store) {
+  {
+    if not store.exists() { return }  // A healthy job writes nothing to the disk.
+    _lock = store.lock()
+    var history = resume(edit report, store)
+    history.record_success(Clock.now())
+    save_and_print_notices(edit report, store, history)
+  } catch Unusable(e) {
+    report.print_warning("The job succeeded, but its history can't be used: {e.reason}")
+  }
+}
+
+// Loads the history, and prints any notices that an earlier run left in it.
+fn resume(edit report: Report, store: Store) -> History {
+  var history = store.load()
+  for notice in history.take_unsent() { report.print_notice(notice, is_late: true) }
+  history
+}
+
+fn save_and_print_notices(edit report: Report, store: Store, take history: History) {
+  store.save(history)
+  if history.unsent.is_empty() { return }
+  for notice in history.take_unsent() { report.print_notice(notice, is_late: false) }
+  store.save(history)
+}

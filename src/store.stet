@@ -1,0 +1,49 @@
+// Keeps one job's history in a file, which exists only while there's something to remember.
+import codec
+import io
+import json
+import sha256
+import ./history { History }
+
+pub type Store { folder: Path, key: Text }
+
+// The history can't be locked, read or saved.
+pub data Unusable { reason: Text }
+
+// How long a run waits for another run of the same job, before it does without the history.
+const lock_wait = 30s
+
+// A file's name is a hash, since a job's name can be any length, and may have a password in it.
+pub fn Store.new(take folder: Path, job_name: Str) -> Store {
+  Store { folder, key: codec.hex(sha256.sha256(job_name)[..16]) }
+}
+
+fn Store.file(self) -> Path { "{@folder}/{@key}.history" }
+
+fn unusable(e: io.Error) -> Unusable { Unusable { reason: "{e}" } }
+
+pub fn Store.exists(self) -> Bool {
+  io.exists(@file()) catch e { fail unusable(e) }
+}
+
+pub fn Store.lock(self) -> io.Lock {
+  io.make_private_folders(@folder) catch e { fail unusable(e) }
+  io.lock("{@folder}/{@key}.lock", lock_wait) catch e { fail unusable(e) }
+}
+
+pub fn Store.load(self) -> History {
+  saved = io.read(@file()) catch e {
+    if e.reason is :missing { return History.new() }
+    fail unusable(e)
+  }
+
+  json.decode_saved<History>(saved) catch e { fail Unusable { reason: "{e}" } }
+}
+
+pub fn Store.save(self, history: History) {
+  if history.outage is none and history.unsent.is_empty() {
+    io.remove(@file()) catch e { fail unusable(e) }
+  } else {
+    io.save_private(@file(), json.encode(history)) catch e { fail unusable(e) }
+  }
+}
