@@ -1,7 +1,10 @@
 // These tests run the real main on a simulated machine, with scripted jobs.
 import exec { Script }
 import io
-import server/scenarios { CommandResult, move_clock, run_command }
+import system
+import server/scenarios {
+  CommandResult, move_clock, read_file_bytes, run_command, set_disk_fault, wait, write_file,
+}
 
 with scenarios
 
@@ -149,5 +152,69 @@ test "with nowhere to keep a history, every failure is printed" {
     }
 
     expect run_backup(0, options: "HOME=") == ""
+  })
+}
+
+// Returns the path of the only state file that has this extension.
+fn state_file(extension: Str) -> Text {
+  [name] = io.list_names(state_folder).filter(name => name.ends_with(extension))
+    else panic("there's one such file")
+  "{state_folder}/{name}"
+}
+
+// The end of a report that has all of the output of `run_backup(1, "disk full")`.
+const full_failure = "Ended with: exit code 1\n\n--- standard error ---\ndisk full\n"
+
+type Damage = flip(position: u16, bit: u8) | cut(position: u16) | append(u8)
+
+test "after any damage to the history, the failure is printed in full, once" (damage: Damage) {
+  with_tool(() => {
+    expect run_backup(1, "disk full") != "" and run_backup(1, "disk full") == ""
+    var saved = read_file_bytes(state_file(".history")) else panic("it was just listed")
+    match damage {
+      :flip(position, bit) => saved[Int(position) % saved.size] ^= u8(1) << (bit % 8)
+      :cut(position) => saved.truncate(Int(position) % saved.size)
+      :append(byte) => saved.push(byte)
+    }
+
+    write_file(state_file(".history"), saved)
+    printed = run_backup(1, "disk full")
+    expect printed.starts_with("WARNING: backup\nThe history is damaged")
+    expect printed.ends_with(full_failure)
+    expect read_file_bytes(state_file(".damaged")) == saved
+    expect run_backup(1, "disk full") == ""
+  })
+}
+
+test "a run that succeeds reports a damaged history, once" {
+  with_tool(() => {
+    _ = run_backup(1)
+    write_file(state_file(".history"), "")
+    expect run_backup(0).contains("The history is damaged") and run_backup(0) == ""
+  })
+}
+
+test "while the history can't be saved, failures are printed and the counts are kept" {
+  with_tool(() => {
+    expect run_backup(1, "disk full") != "" and run_backup(1, "disk full") == ""
+    set_disk_fault(:full)
+    for later in [5m, 13h] {
+      set_time(later)
+      printed = run_backup(1, "disk full")
+      expect printed.starts_with("WARNING") and printed.ends_with(full_failure)
+      expect not printed.contains("Failures:")
+    }
+
+    expect run_backup(0).starts_with("WARNING: backup\nThe job succeeded")
+    set_disk_fault(:ok)
+    expect run_backup(0).contains("Failures: 2 in all, 1 silenced")
+  })
+}
+
+test "a lock that's never released doesn't hide a failure" {
+  with_tool(() => {
+    _ = run_backup(1, "disk full")
+    _lock = io.lock(system.any_path(state_file(".lock")))
+    expect run_backup(1, "disk full").ends_with(full_failure)
   })
 }

@@ -48,9 +48,18 @@ pub fn report_success(edit report: Report, store: Store) {
   }
 }
 
-// Loads the history, and prints any notices that an earlier run left in it.
+// Loads the history, and prints any notices that an earlier run left in it. An empty history
+// replaces a damaged one, so any failure is then new.
 fn resume(edit report: Report, store: Store) -> History {
-  var history = store.load()
+  var history = store.load() else {
+    report.print_warning(
+      "The history is damaged, so its counts are lost and it starts again. "
+        + "The old file is kept as {store.damaged_file()}"
+    )
+    store.set_aside()
+    return History.new()
+  }
+
   for notice in history.take_unsent() { report.print_notice(notice, is_late: true) }
   history
 }

@@ -20,6 +20,8 @@ pub fn Store.new(take folder: Path, job_name: Str) -> Store {
 
 fn Store.file(self) -> Path { "{@folder}/{@key}.history" }
 
+pub fn Store.damaged_file(self) -> Path { "{@folder}/{@key}.damaged" }
+
 fn unusable(e: io.Error) -> Unusable { Unusable { reason: "{e}" } }
 
 pub fn Store.exists(self) -> Bool {
@@ -31,19 +33,40 @@ pub fn Store.lock(self) -> io.Lock {
   io.lock("{@folder}/{@key}.lock", lock_wait) catch e { fail unusable(e) }
 }
 
-pub fn Store.load(self) -> History {
+// Returns none if the file is damaged.
+pub fn Store.load(self) -> History? {
   saved = io.read(@file()) catch e {
     if e.reason is :missing { return History.new() }
     fail unusable(e)
   }
 
-  json.decode_saved<History>(saved) catch e { fail Unusable { reason: "{e}" } }
+  decode(saved)
+}
+
+// Moves a damaged file out of the way, where it can still be looked at.
+pub fn Store.set_aside(self) {
+  io.rename(@file(), @damaged_file()) catch e { fail unusable(e) }
 }
 
 pub fn Store.save(self, history: History) {
   if history.outage is none and history.unsent.is_empty() {
     io.remove(@file()) catch e { fail unusable(e) }
   } else {
-    io.save_private(@file(), json.encode(history)) catch e { fail unusable(e) }
+    io.save_private(@file(), encode(history)) catch e { fail unusable(e) }
   }
 }
+
+// A file is a checksum line and then JSON. The checksum catches damage that would still parse,
+// such as a changed count or date.
+fn encode(history: History) -> Text {
+  body = "{json.encode(history)}\n"
+  "{checksum(body)}\n{body}"
+}
+
+fn decode(saved: [u8]) -> History? {
+  (first_line, some(body)) = saved.cut('\n') else return none
+  if first_line != checksum(body).bytes { return none }
+  json.decode_saved<History>(body) catch _ { none }
+}
+
+fn checksum(body: [u8]) -> Text { codec.hex(sha256.sha256(body)) }
