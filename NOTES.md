@@ -9,6 +9,6 @@
 1. A failure that I haven't seen is printed by the run in which it happens.
 2. Every failure that was kept from me is counted in exactly one later reminder or recovery notice.
 3. If the history is damaged, or can't be read or saved, I get the failure in full.
-4. A job that keeps failing is never silent for longer than the reminder interval, whatever the clock does.
+4. A job that keeps failing reminds me at every interval, and a date far in the future can't silence it until then.
 5. I hear nothing when nothing has changed: another date, process number or temporary name isn't news.
 6. Trouble with the history never stops my job from running, and never changes its exit code.

@@ -68,13 +68,12 @@ pub fn History.record_failure(
   claim (result is :silenced)
     == ((old self).is_open(ending.fingerprint)
       and (old @outage) is some(was)
-      and was.reminded_at <= now
-      and now - was.reminded_at < interval)
+      and -interval < now - was.reminded_at < interval)
 
   // The wait starts at the first failure. Only a reminder restarts it, and takes every count along.
   claim if (old @outage) is none { @outage is some(outage) and outage.reminded_at == now }
   claim if (old @outage) is some(was) and @outage is some(outage) {
-    if was.reminded_at <= now and now - was.reminded_at < interval {
+    if -interval < now - was.reminded_at < interval {
       outage.reminded_at == was.reminded_at and @unsent == old @unsent
     } else {
       outage.reminded_at == now
@@ -94,8 +93,8 @@ pub fn History.record_failure(
     return :new
   }
 
-  // A date in the future means that the clock was set back, which mustn't prolong the silence.
-  is_due = now < outage.reminded_at or now - outage.reminded_at >= interval
+  // A date far in the future means that the clock was wrong. It mustn't silence the job till then.
+  is_due = (now - outage.reminded_at).abs() >= interval
   verdict = outage.add_failure(ending, now, is_due)
   if is_due {
     @unsent.push(Notice { kind: :reminder, at: now, outage })

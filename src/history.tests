@@ -42,6 +42,11 @@ test "a failure that's dated in the future doesn't silence the later ones until 
     == [:new, :reminded, :silenced, :reminded]
 }
 
+test "a small correction of the clock brings no reminder" {
+  var history = History {}
+  expect history.fail_at(1, "a") == :new and history.fail_at(0, "a") == :silenced
+}
+
 test "a failure that always changes doesn't fill the history" {
   var history = History {}
   for run in 0..1000 { _ = history.fail_at(run * 5, "{run}") }
