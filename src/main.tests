@@ -2,8 +2,10 @@
 import exec { Script }
 import io
 import system
+import tasks
 import server/scenarios {
-  CommandResult, move_clock, read_file_bytes, run_command, set_disk_fault, wait, write_file,
+  CommandResult, start_command, move_clock, read_file_bytes, run_command, set_disk_fault, wait,
+  write_file,
 }
 
 with scenarios
@@ -217,4 +219,134 @@ test "a lock that's never released doesn't hide a failure" {
     _lock = io.lock(system.any_path(state_file(".lock")))
     expect run_backup(1, "disk full").ends_with(full_failure)
   })
+}
+
+// Adds up the silenced failures that the notices in a text count. A notice that's marked as a
+// possible repeat is left out if the same one came earlier.
+fn counted_in(printed: Str) -> Int {
+  var notices = List<Text>()
+  lines = printed.lines()
+  for at, line in lines {
+    if not line.starts_with("Failures: ") { continue }
+    notice = "{line} {lines[at - 1]}"
+    is_repeat = lines[at - 2].ends_with("may be a repeat.") and notices.has(notice)
+    if not is_repeat { notices.push(notice) }
+  }
+
+  notices.sum(notice => notice.words().get(4)?.to_int() else panic("that word is the count"))
+}
+
+type Problem = disk | network | password
+type Step = fail_with(Problem) | succeed | pass_time(twenty_minutes: u8)
+
+// The model knows only what an administrator would: what was printed, and when.
+test "any series of runs is reported as the spec says" (steps: List<Step>) {
+  with_tool(() => {
+    var minutes = 0, uncounted = 0
+    var reminded_at: Int? = none, last_seen = Map<Problem, Int>()
+    for index, step in steps[..] + [:succeed] {
+      match step {
+        :pass_time(amount) => {
+          minutes += Int(amount % 4) * 20
+          set_time(1m * minutes)
+        }
+        :succeed => {
+          printed = run_backup(0, options: "--remind 50m")
+          expect if reminded_at is none { printed == "" } else { printed.starts_with("RECOVERED") }
+          expect counted_in(printed) == uncounted
+          (uncounted, reminded_at) = (0, none)
+          last_seen.clear()
+        }
+        :fail_with(problem) => {
+          message = "{Clock.now()} backup[{100 + index}]: {problem.name} /tmp/x{index}\n"
+          printed = run_backup(1, message, "--remind 50m")
+          is_new = not last_seen.has(problem)
+          is_due = reminded_at is some(then) and minutes - then >= 50
+          expect printed.contains("FAILURE: backup") == is_new
+          expect printed.contains("STILL FAILING") == is_due
+          expect if is_new or is_due { printed.contains(message) } else { printed == "" }
+          expect counted_in(printed) == if is_due { uncounted } else { 0 }
+
+          last_seen[problem] = minutes
+          if is_due {
+            uncounted = 0
+            last_seen.retain((_, then) => minutes - then < 50)
+          }
+
+          if is_due or reminded_at is none { reminded_at = minutes }
+          if printed == "" { uncounted += 1 }
+        }
+      }
+    }
+  })
+}
+
+test "runs that overlap announce a failure once, and count all the others" {
+  with_tool(() => {
+    backup_ends(1, "disk full")
+    results = simulate(only: [], () => tasks.map_index(4, _ => run_command("backup")))
+    expect results.count(result => result.stdout != "") == 1
+    expect run_backup(0).contains("Failures: 4 in all, 3 silenced")
+  })
+}
+
+table Turn | code: Int | message: Str | later: Duration {
+  repeat   | 1         | "disk full"  | 5m
+  change   | 1         | "no route"   | 5m
+  reminder | 1         | "disk full"  | 13h
+  recovery | 0         | ""           | 5m
+}
+
+test "whatever fails during a run, no count is lost or given in two notices" (turn: Turn) {
+  with_tool(() => {
+    for _ in 0..3 { _ = run_backup(1, "disk full") }
+    set_time(turn.later)
+    backup_ends(turn.code, turn.message)
+    result = simulate(() => run_command("backup"))
+    was_killed = result.exit_code is 137 | 143  // by SIGKILL or a power cut, or by SIGTERM
+
+    retry = run_backup(turn.code, turn.message)
+    var printed = result.stdout + retry
+    if turn is :change { expect printed.contains("standard error ---\nno route") }
+    printed += run_backup(0)
+    expect printed.contains("RECOVERED")
+
+    // If a run is killed as it removes the history, a later power cut can bring that back.
+    last = run_backup(0)
+    expect last == "" or (was_killed and last.contains("may be a repeat"))
+    printed += last
+
+    // A run that was killed, or that reported trouble of its own, didn't silence its failure. But
+    // it may have recorded it.
+    was_cut_off = was_killed or result.stdout.contains("WARNING") or result.stderr != ""
+    var silenced = 2
+    if turn.code != 0 {
+      if not was_cut_off and not result.stdout.contains("Ended with") { silenced += 1 }
+      if not retry.contains("Ended with") { silenced += 1 }
+    }
+
+    expect counted_in(printed) == silenced
+      or (was_cut_off and turn is :repeat and counted_in(printed) == silenced + 1)
+  })
+}
+
+test "a report that nobody could read is printed by the next run" {
+  with_tool(() => {
+    backup_ends(1, "disk full")
+    expect run_without_reader() == 1
+    expect run_backup(1, "disk full").starts_with("NEW FAILURE")
+      and run_backup(1, "disk full") == ""
+
+    backup_ends(0)
+    expect run_without_reader() == 125
+    printed = run_backup(0)
+    expect printed.starts_with("RECOVERED: backup\nAn interrupted run") and counted_in(printed) == 1
+    expect run_backup(0) == ""
+  })
+}
+
+fn run_without_reader() -> Int? {
+  process = start_command("backup")
+  process.close_output()
+  process.wait_for_exit(1m)
 }
