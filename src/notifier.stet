@@ -16,6 +16,24 @@ pub fn report_failure(
   ending: Ending,
   interval: Duration,
 ) {
+  // A failure is printed in full, unless the rules silenced it and the history was then saved.
+  claim if succeeds {
+    (any Report.print_failure(_, _, printed) returned _ { printed == run })
+      or (History.record_failure returned :silenced
+        and Store.save returned _
+        and Store.save never failed)
+  }
+
+  // A new problem isn't remembered until it has been printed.
+  claim before Store.save(_, _) {
+    if History.record_failure returned :new | :changed { Report.print_failure returned _ }
+  }
+
+  // A damaged history silences nothing.
+  claim if succeeds {
+    after Store.load(_) returned none { Report.print_failure returned _ }
+  }
+
   var is_printed = false
   {
     _lock = store.lock()
@@ -51,6 +69,16 @@ pub fn report_success(edit report: Report, store: Store) {
 // Loads the history, and prints any notices that an earlier run left in it. An empty history
 // replaces a damaged one, so any failure is then new.
 fn resume(edit report: Report, store: Store) -> History {
+  claim if succeeds {
+    after Store.load(_) returned loaded {
+      if loaded is some(saved) {
+        result.outage == saved.outage and every notice in saved.unsent {
+          any Report.print_notice(_, printed, _) returned _ { printed == notice }
+        }
+      }
+    }
+  }
+
   var history = store.load() else {
     report.print_warning(
       "The history is damaged, so its counts are lost and it starts again. "
@@ -65,6 +93,19 @@ fn resume(edit report: Report, store: Store) -> History {
 }
 
 fn save_and_print_notices(edit report: Report, store: Store, take history: History) {
+  // Counts are only printed once they've been saved as a notice, so no later notice can have them.
+  claim before Report.print_notice(_, notice, _) {
+    any Store.save(_, saved) returned _ { saved.unsent.has(notice) }
+  }
+
+  // A notice only leaves the file once it has been printed.
+  claim before Store.save(_, saved) {
+    every notice in (old history).unsent {
+      saved.unsent.has(notice)
+        or any Report.print_notice(_, printed, _) returned _ { printed == notice }
+    }
+  }
+
   store.save(history)
   if history.unsent.is_empty() { return }
   for notice in history.take_unsent() { report.print_notice(notice, is_late: false) }
