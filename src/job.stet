@@ -1,19 +1,22 @@
 // Runs the wrapped command, and captures what it prints.
 import children
 import exec
+import sockets
+import tasks
 import unix
 
-pub type Status = exited(Int) | killed(Int) | not_found | not_started(reason: Text)
+pub type Status = exited(Int) | killed(Int) | timed_out | not_found | not_started(reason: Text)
 
 pub data Run { status: Status, stdout: List<u8>, stderr: List<u8>, pid: Int? = none }
 
 pub fn Status.is_success(self) -> Bool { self is :exited(0) }
 
-// Returns the exit code that a shell would give.
+// Returns the exit code that a shell, or timeout(1), would give.
 pub fn Status.exit_code(self) -> u8 {
   match self {
     :exited(code) => u8(code)
     :killed(signal) => u8(128 + signal)
+    :timed_out => 124
     :not_started(_) => 126
     :not_found => 127
   }
@@ -23,6 +26,7 @@ pub fn Status.describe(self) -> Text {
   match self {
     :exited(code) => "exit code {code}"
     :killed(signal) => "killed by {signal_name(signal)}"
+    :timed_out => "timed out"
     :not_found => "command not found"
     :not_started(reason) => "couldn't start: {reason}"
   }
@@ -37,24 +41,45 @@ fn signal_name(number: Int) -> Text {
 // daemon that the job started can't hold back the report.
 const leftover_output_wait = 2s
 
-pub fn run(program: Setting, arguments: [Text]) -> Run {
+// How long a job that has timed out gets between SIGTERM and SIGKILL.
+const grace = 10s
+
+// A request to stop is passed on to the job, whose ending is then reported like any other.
+pub fn run(program: Setting, arguments: [Text], timeout: Duration) -> Run {
+  sockets.receive_signals([:term, :int, :hup, :quit], signals => {
+    supervise(start(program, arguments), timeout, signals)
+  })
+}
+
+fn start(program: Setting, arguments: [Text]) -> exec.StartResult {
   options = exec.Start {
     input: :inherit,
     output: :pipe,
     error: :pipe,
-    group: :new_session,
+    group: :new_session,  // A signal can then reach all of a script's commands.
     passes_inherited_fds: true,
   }
 
+  exec.start(exec.any_program(program, arguments), options)
+}
+
+fn supervise(
+  take started: exec.StartResult,
+  timeout: Duration,
+  signals: sockets.SignalQueue,
+) -> Run {
   // The streams are kept apart, so that their timing can't change the order of what's captured.
   var stdout = List<u8>(), stderr = List<u8>()
   var running = children.Children<Int>.new(max_queued_bytes: 0)
-  started = exec.start(exec.any_program(program, arguments), options)
-  _ = running.add(0, started, stop: exec.StopOptions { read_after: leftover_output_wait })
+  _ = running.add(0, started, timeout, exec.StopOptions { grace, read_after: leftover_output_wait })
   pid = running.child(0).map(child => Exec.pid(child))
 
   loop {
-    running.wait()
+    (_, signal) = tasks.race(() => running.wait(), () => signals.next())
+    if signal is some(kind) and running.child(0) is some(child) {
+      _ = Exec.signal(child, kind, group: true)  // The job may have just ended.
+    }
+
     while running.next() is some(event) {
       match event {
         :output(_, chunk) => stdout.extend(chunk)
@@ -73,7 +98,8 @@ fn status_of(status: exec.ExitStatus) -> Status {
     :failed(:missing) => :not_found
     :failed(cause) => :not_started("{cause}")
     :not_runnable => :not_started("it isn't a program, or a script with a #! line")
-    :timed_out | :needs_terminal | :too_large | :canceled =>
-      panic("the job has no limits and no terminal, and nothing cancels it")
+    :timed_out => :timed_out
+    :needs_terminal | :too_large | :canceled =>
+      panic("the job has no terminal and no limit on its output, and nothing cancels it")
   }
 }

@@ -15,6 +15,7 @@ import ./store { Store }
 data Options {
   name: Name?,  // the job's name in reports and in the history (default: its command line)
   remind: Interval = 12h,  // how long a job may keep failing before a reminder
+  timeout: Interval?,  // stop the job after this long, and count that as a failure
   lines: Size = 20,  // how many of each stream's last lines tell one failure from another
   state: cli.File?,  // the folder for histories (default: ~/.local/state/hush)
   command: cli.Setting,
@@ -24,6 +25,7 @@ data Options {
 Options is cli.Cli {
   name as "-n --name NAME",
   remind as "-r --remind TIME",
+  timeout as "-t --timeout TIME",
   lines as "--lines N",
   state as "--state FOLDER",
   command as "COMMAND",
@@ -71,7 +73,7 @@ fn report_run(options: Options, run: Run) fails io.Error {
 
 fn main() -> u8 {
   options = cli.read<Options>("hush") catch e { return cli.report(e) }
-  run = job.run(options.command.setting(), options.arguments.texts())
+  run = job.run(options.command.setting(), options.arguments.texts(), options.timeout else forever)
   report_run(options, run) catch e {
     Log.line("hush: the report couldn't be printed: {e}")
     if run.status.is_success() { return lost_report_code }

@@ -350,3 +350,23 @@ fn run_without_reader() -> Int? {
   process.close_output()
   process.wait_for_exit(1m)
 }
+
+test "a job that hangs is stopped at its timeout, even if it ignores SIGTERM" {
+  with_tool(() => {
+    steps: List<exec.ScriptStep> = [:stderr("connecting\n"), :sleep(24h)]
+    Exec.register("backup", Script { steps, ignores_signals: each(false, true) })
+    result = run_command("--timeout 1m backup")
+    expect result.exit_code == 124 and result.stdout.contains("Ended with: timed out")
+    expect result.stdout.ends_with("connecting\n")
+  })
+}
+
+test "a request to stop is passed on to the job, and its ending is reported" {
+  with_tool(() => {
+    Exec.register("backup", Script { steps: [:sleep(24h)] })
+    process = start_command("backup")
+    wait(1s)
+    process.signal(:term)
+    expect process.wait_for_exit(1s) == 143 and process.stdout().contains("killed by SIGTERM")
+  })
+}

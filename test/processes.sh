@@ -3,6 +3,15 @@
 set -eu
 . "$(dirname "$0")/helpers.sh"
 
+# Waits up to 5 s for a process to end. One that nobody has reaped counts as ended.
+expect_ended() {
+  for _ in $(seq 50); do
+    grep -qs '^State:.[^Z]' "/proc/$1/status" || return 0
+    sleep 0.1
+  done
+  fail "process $1 is still running"
+}
+
 hush_exits 0 sh -c 'echo chatter; echo warning >&2'
 expect_silence
 
@@ -22,3 +31,19 @@ hush_exits 1 sh -c 'sleep 60 & echo $! > daemon; exit 1'
 state=$(cut -d' ' -f3 "/proc/$(cat daemon)/stat")
 kill "$(cat daemon)"
 [ "$state" = S ] || fail "the daemon's state was $state"
+
+# A timeout stops the commands that a script started, too.
+hush_exits 124 --timeout 1s sh -c 'sleep 60 & echo $! > child; wait'
+expect_text 'timed out'
+expect_ended "$(cat child)"
+
+# SIGTERM reaches the job and its commands, and what the job says as it cleans up is reported.
+rm child
+"$PROGRAM" sh -c 'trap "echo cleaned $((1 + 1)); exit 3" TERM; sleep 60 & echo $! > child; wait' > out 2> err &
+wrapper=$!
+until [ -s child ]; do sleep 0.1; done
+sleep 0.2
+kill "$wrapper"
+wait "$wrapper" && fail "the wrapper succeeded" || [ $? = 3 ]
+expect_text 'cleaned 2'
+expect_ended "$(cat child)"
