@@ -10,9 +10,6 @@ pub data Ending {
   summary: Text,      // This one line stands for the problem in later notices.
 }
 
-// The last lines are only looked for in this much of the end of a stream.
-pub const max_ending_bytes = 1 << 20
-
 const fingerprint_bytes = 16
 const summary_bytes = 160
 
@@ -21,7 +18,7 @@ const summary_bytes = 160
 pub fn of_run(run: Run, line_count: Size, context: masks.Context) -> Ending {
   var hash = Sha256.new()
   hash.add("{run.status.describe()}\n")
-  for stream in [run.stderr[..], run.stdout[..]] {
+  for stream in [run.stderr.tail(), run.stdout.tail()] {
     for line in last_lines(stream, line_count) {
       hash.add(masks.mask(line, context))
       hash.add("\n")
@@ -35,7 +32,7 @@ pub fn of_run(run: Run, line_count: Size, context: masks.Context) -> Ending {
 
 fn summary_of(run: Run) -> Text {
   status = run.status.describe()
-  lines = last_lines(run.stdout, 1) + last_lines(run.stderr, 1)
+  lines = last_lines(run.stdout.tail(), 1) + last_lines(run.stderr.tail(), 1)
   line = lines.last() else return status
   shown = line.first_items(summary_bytes).trim_partial_char().utf8_lossy()
   ellipsis = if line.size > summary_bytes { "..." } else { "" }
@@ -44,7 +41,7 @@ fn summary_of(run: Run) -> Text {
 
 // Returns the last `count` lines that aren't blank, trimmed and in order.
 fn last_lines(stream: [u8], count: Size) -> List<[u8]> {
-  var lines = List<[u8]>(), rest = stream.last_items(max_ending_bytes)
+  var lines = List<[u8]>(), rest = stream
   while lines.size < count and not rest.is_empty() {
     newline = rest.find_last('\n') else -1
     line = rest[newline + 1..].trim()

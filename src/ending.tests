@@ -1,5 +1,7 @@
+import ./capture { Capture }
+
 fn ending(stderr: Str, stdout: Str = "", status: job.Status = :exited(1)) -> Ending {
-  run = Run { status, stdout: stdout.bytes, stderr: stderr.bytes }
+  run = Run { status, stdout: Capture.new(stdout.bytes), stderr: Capture.new(stderr.bytes) }
   of_run(run, 2, masks.Context { now: Moment.epoch() })
 }
 

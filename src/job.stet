@@ -4,10 +4,11 @@ import exec
 import sockets
 import tasks
 import unix
+import ./capture { Capture }
 
 pub type Status = exited(Int) | killed(Int) | timed_out | not_found | not_started(reason: Text)
 
-pub data Run { status: Status, stdout: List<u8>, stderr: List<u8>, pid: Int? = none }
+pub data Run { status: Status, stdout: Capture, stderr: Capture, pid: Int? = none }
 
 pub fn Status.is_success(self) -> Bool { self is :exited(0) }
 
@@ -69,7 +70,7 @@ fn supervise(
   signals: sockets.SignalQueue,
 ) -> Run {
   // The streams are kept apart, so that their timing can't change the order of what's captured.
-  var stdout = List<u8>(), stderr = List<u8>()
+  var stdout = Capture.new(), stderr = Capture.new()
   var running = children.Children<Int>.new(max_queued_bytes: 0)
   _ = running.add(0, started, timeout, exec.StopOptions { grace, read_after: leftover_output_wait })
   pid = running.child(0).map(child => Exec.pid(child))
@@ -82,8 +83,8 @@ fn supervise(
 
     while running.next() is some(event) {
       match event {
-        :output(_, chunk) => stdout.extend(chunk)
-        :error(_, chunk) => stderr.extend(chunk)
+        :output(_, chunk) => stdout.add(chunk)
+        :error(_, chunk) => stderr.add(chunk)
         :exited(_, result) => return Run { status: status_of(result.status), stdout, stderr, pid }
         :writable(_) => {}
       }

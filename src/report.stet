@@ -2,6 +2,7 @@
 import io
 import printf
 import time
+import ./capture { Capture }
 import ./history { Notice }
 import ./job { Run }
 
@@ -52,11 +53,11 @@ fn Report.print_section(edit self, headline: Headline, body: Str) {
   @has_printed = true
 }
 
-fn print_stream(title: Str, output: [u8]) {
-  if output.is_empty() { return }
+fn print_stream(title: Str, output: Capture) {
+  if output.tail().is_empty() { return }
   io.write_stdout("\n--- {title} ---\n")
-  io.write_stdout(output)
-  if not output.ends_with("\n") { io.write_stdout("\n") }
+  output.each_chunk(chunk => io.write_stdout(chunk))
+  if not output.tail().ends_with("\n") { io.write_stdout("\n") }
 }
 
 fn describe_counts(notice: Notice) -> Text {

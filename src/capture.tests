@@ -1,0 +1,21 @@
+import system { FakeDisk, FakeEnv }
+
+with Fs, Disk, FileInfo, FileControl = FakeDisk.new(), Env = FakeEnv { vars: Map(), arguments: [] }
+
+test "a long stream is kept whole, wherever the disk fills up" {
+  io.make_folders("/tmp")
+  free_bytes = each(0, 4 << 20, 100 << 20)
+  Fs.free_bytes = free_bytes
+
+  var capture = Capture.new(), written = List<u8>()
+  for index in 0..100 {
+    chunk = List.filled(100_000, u8(index))
+    capture.add(chunk)
+    written.extend(chunk)
+  }
+
+  var kept = List<u8>()
+  capture.each_chunk(chunk => kept.extend(chunk))
+  expect kept == written and capture.tail() == written.last_items(1 << 20)
+  expect (capture.recent.size < 4 << 20) == (free_bytes > written.size)
+}
