@@ -18,6 +18,10 @@ pub fn mask(line: [u8], context: Context) -> List<u8> {
     if match_at(line, at, context) is some(found) {
       masked.extend(found.mask)
       at = found.end
+    } else if line[at] == ' ' {
+      // Numbers are often padded, so the width of a gap can depend on what was masked.
+      masked.push(' ')
+      at = line.skip(at, " ")
     } else {
       masked.push(line[at])
       at += 1

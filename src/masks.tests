@@ -73,12 +73,14 @@ test "a process number is masked where the line says that it is one" {
     "Process @ died",
     "kill: (@) - No such process",
     "/proc/@/status",
-    "run.sh: line 3: @ Killed   sort",
+    "run.sh: line 3: @ Killed sort",
   )
   expect masked(line.replace("@", "812")) == line.replace("@", "<pid>")
 }
 
 expect masked("lock.4711 is held by 4711, not 47110") == "lock.<pid> is held by <pid>, not 47110"
+
+expect masked("line 3:   812 Killed") == masked("line 3: 90210 Killed")
 
 test "other numbers aren't taken for process numbers" {
   line = each("SQLSTATE[23000]: no", "make[1]: no", "rows[812] is bad", "[404] gone", "rapid 812")
@@ -108,5 +110,8 @@ test "names that a person chose are kept" {
 test "any bytes can be masked, and a line with nothing to mask is left alone" (line: List<u8>) {
   result = mask(line, example)
   may_have_temp_name = line.contains("tmp") or line.contains("/")
-  if not may_have_temp_name and not line.any(byte => byte.is_digit()) { expect result == line }
+  if not may_have_temp_name and not line.any(byte => byte.is_digit()) {
+    expect result.words().list() == line.words().list()
+    if not line.contains("  ") { expect result == line }
+  }
 }

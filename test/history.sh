@@ -1,0 +1,45 @@
+#!/bin/sh
+# Tests the history with real dates, process numbers, temporary files and overlapping runs.
+set -eu
+. "$(dirname "$0")/helpers.sh"
+
+cat > job <<'END'
+#!/bin/sh
+[ -e fixed ] && exit 0
+date; date -R; date -Ins; date +%s
+folder=$(mktemp -d)
+rmdir "$folder"
+sh -c 'echo "worker[$((100 + $$))]: started by $PPID" >&2'
+cat "$folder/users.csv"
+END
+chmod +x job
+
+hush_exits 1 ./job
+expect_text 'NEW FAILURE: ./job'
+sleep 1
+hush_exits 1 ./job
+expect_silence
+hush_exits 1 --remind 1s ./job
+expect_text 'Failures: 3 in all, 1 silenced'
+
+echo damage >> "$(ls "$HOME"/.local/state/hush/*.history)"
+hush_exits 1 ./job
+expect_text 'The history is damaged'
+expect_text 'users.csv'
+
+touch fixed
+hush_exits 0 ./job
+expect_text 'RECOVERED: ./job'
+hush_exits 0 ./job
+expect_silence
+
+for run in $(seq 20); do "$PROGRAM" --name overlap false > "overlap.$run" & done
+wait
+[ "$(cat overlap.* | grep -c FAIL)" = 1 ] || fail "expected one report, but got: $(cat overlap.*)"
+hush_exits 0 --name overlap true
+expect_text 'Failures: 20 in all, 19 silenced'
+
+# A report that couldn't be written isn't remembered as printed.
+"$PROGRAM" false > /dev/full 2> err || true
+hush_exits 1 false
+expect_text 'NEW FAILURE: false'
