@@ -61,7 +61,12 @@ fn start(program: Setting, arguments: [Text]) -> exec.StartResult {
     passes_inherited_fds: true,
   }
 
-  exec.start(exec.any_program(program, arguments), options)
+  started = exec.start(exec.any_program(program, arguments), options)
+  if started is not :not_runnable { return started }
+
+  // A crontab line can name a script that has no #! line, since the shell runs one itself.
+  shell_arguments: List<Text> = ["-c", `"$0" "$@"`, "{program}"]
+  exec.start(exec.any_program("/bin/sh", shell_arguments + arguments), options)
 }
 
 fn supervise(
@@ -98,7 +103,7 @@ fn status_of(status: exec.ExitStatus) -> Status {
     :killed(signal) => :killed(signal)
     :failed(:missing) => :not_found
     :failed(cause) => :not_started("{cause}")
-    :not_runnable => :not_started("it isn't a program, or a script with a #! line")
+    :not_runnable => :not_started("it isn't a program")
     :timed_out => :timed_out
     :needs_terminal | :too_large | :canceled =>
       panic("the job has no terminal and no limit on its output, and nothing cancels it")

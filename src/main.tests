@@ -62,7 +62,7 @@ test "a job that can't start is a failure" {
     missing = run_command("backup")
     expect missing.exit_code == 127 and missing.stdout.contains("command not found")
 
-    Exec.register("backup", Script { runnable: false })
+    for program in ["backup", "/bin/sh"] { Exec.register(program, Script { runnable: false }) }
     unusable = run_command("backup")
     expect unusable.exit_code == 126 and unusable.stdout.contains("couldn't start")
   })

@@ -22,6 +22,11 @@ hush_exits 126 ./not-executable
 hush_exits 137 sh -c 'kill -9 $$'
 expect_text 'killed by SIGKILL'
 
+echo 'echo "no first line, $1"; exit 4' > plain-script
+chmod +x plain-script
+hush_exits 4 ./plain-script 'two  words'
+expect_text 'no first line, two  words'
+
 # The job gets the wrapper's input, variables and descriptors, and arguments that aren't UTF-8.
 echo input | GREETING=hello hush_exits 0 sh -c 'echo "$(cat) $GREETING $1" >&7' - "$(printf '\377')" 7> got
 printf 'input hello \377\n' | cmp - got
