@@ -3,6 +3,7 @@
 ## Open questions about the spec
 - **What is a job's "ending"?** Taken to be how it ended (its exit code or signal) and the last lines of each of its two streams. A change further up is the same problem.
 - **"Exactly one" notice, when the wrapper is killed.** Printing and saving can't be one step. A notice with counts is saved before it's printed, so it's never lost. If a run is cut off around the printing, the next run prints that same notice and says that it may be a repeat.
+- **Are elapsed times "dates"?** They're masked too, after "after", "took" or "in". Otherwise every `curl` failure would be new.
 - **Counts in a damaged history** can't be trusted, so they're given up. The report says so.
 
 ## Rules that must always hold
@@ -12,3 +13,22 @@
 4. A job that keeps failing reminds me at every interval, and a date far in the future can't silence it until then.
 5. I hear nothing when nothing has changed: another date, process number or temporary name isn't news.
 6. Trouble with the history never stops my job from running, and never changes its exit code.
+
+## Other rules
+- A job that exits with 0 has succeeded, and its output is dropped, even on standard error.
+- A problem that comes back while its incident is open is silenced, even if another came in between.
+- A success closes every incident, so the next failure is new.
+- A job has one reminder clock. A changed failure doesn't restart it, and a reminder counts all of the job's incidents.
+- A reminder is only sent by a run that fails, and shows that run's output.
+- A reminder closes the incidents that haven't recurred for a whole interval. One that returns later is announced again.
+- A clock that's set back by a whole interval or more from the last reminder brings one at once.
+- Blank lines, the spaces around a line and the width of a gap don't change a fingerprint. Only the last 1 MiB of each stream goes into it.
+- A damaged history is reported once, even if the job succeeded, and is kept beside the new one as `.damaged`.
+- While a history exists but can't be read or saved, a run that succeeds prints a warning. The recovery notice waits until it can be saved.
+- Runs of one job may overlap, and are recorded in the order that they end. One that can't get the history's lock in 30 s does without the history.
+- A run in which hush is killed before it has saved or printed anything isn't counted.
+- Histories are private to the user. They hold each incident's last line of output, and not the command line.
+- The job gets hush's input, descriptors and variables, apart from most that begin with `STET_`. It runs in its own session, so it can't prompt on /dev/tty.
+- SIGTERM, SIGINT, SIGHUP and SIGQUIT are passed on to the job's process group. A job that times out gets SIGTERM, and SIGKILL 10 s later.
+- Output is read for 2 s after the job exits. A process that it left behind keeps running, but can't write to those streams after that.
+- Output beyond 4 MiB goes to an unnamed file in `$TMPDIR` or /tmp. If that can't be written, it stays in memory.
