@@ -3,17 +3,19 @@ export HOME="$PWD/home"
 unset XDG_STATE_HOME
 
 fail() {
-  echo "$*"
+  echo "$*" >&2
   exit 1
 }
 
-# Runs hush, saves what it prints in the files out and err, and checks its exit code.
+# Runs hush, saves what it prints in the files out and err, and checks its exit code. Reports go to
+# standard output, so anything on standard error is a mail that nobody asked for.
 hush_exits() {
   expected_code=$1
   shift
   code=0
   "$PROGRAM" "$@" > out 2> err || code=$?
   [ "$code" = "$expected_code" ] || fail "$*: expected $expected_code, got $code: $(cat out err)"
+  [ ! -s err ] || fail "$*: standard error has: $(cat err)"
 }
 
 expect_text() {
