@@ -1,5 +1,6 @@
 // These tests run the real main on a simulated machine, with scripted jobs.
 import exec { Script }
+import file_details
 import io
 import system
 import tasks
@@ -210,6 +211,20 @@ test "while the history can't be saved, failures are printed and the counts are 
     expect run_backup(0).starts_with("WARNING: backup\nThe job succeeded")
     set_disk_fault(:ok)
     expect run_backup(0).contains("Failures: 2 in all, 1 silenced")
+  })
+}
+
+test "a folder that another user may have planted is refused, and the failure is printed" {
+  with_tool(() => {
+    io.make_folders("/tmp/state")
+    file_details.chown("/tmp/state", 1000, none)
+    warning = "The history can't be used, so nothing is silenced: \"/tmp/state\": access is denied"
+    for _ in 0..2 {
+      expect run_backup(1, "disk full", "--state /tmp/state")
+        == "WARNING: backup\n{warning}\n\nFAILED: backup\n{full_failure}"
+    }
+
+    expect io.list_names("/tmp/state").is_empty()
   })
 }
 

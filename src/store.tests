@@ -1,3 +1,6 @@
+import file_details
+import system { FakeDisk }
+import unix { FakeProcess }
 import ./ending { Ending }
 
 test "a history reads back as it was saved" (failures: List<(Ending, u32)>, recovers: Bool) {
@@ -14,4 +17,36 @@ test "a history reads back as it was saved" (failures: List<(Ending, u32)>, reco
 test "a file with a right checksum and the wrong contents is damaged" {
   body = each("", "[]", `{"outage":{}}`, `{"from_a_later_version":1}`)
   expect decode("{checksum(body)}\n{body}") is none
+}
+
+table User | id: Int {
+  root     | 0
+  ann      | 1000
+  bob      | 1001
+}
+
+test "a folder is refused exactly if io.make_private_folders refuses it"
+    with Fs, Disk, FileInfo, FileControl = FakeDisk.new(), Process = FakeProcess.new() {
+  // The history folder is /above/state, which may be a link to /elsewhere.
+  link_owner = each<User?>(none, :root, :ann, :bob)
+  real: Path = if link_owner is none { "/above/state" } else { "/elsewhere" }
+  io.make_folders("/above")
+  io.make_folders("{real}/below")
+  file_details.chown(real, each(User.all).id, none)
+  if link_owner is some(owner) {
+    file_details.make_symlink(real, "/above/state")
+    file_details.chown("/above/state", owner.id, none)
+  }
+
+  file_details.chown("/above", each(User.all).id, none)
+  file_details.chmod("/above", each(0o755, 0o775, 0o757, 0o1775, 0o1777))
+  Fs.user = each(User.root, User.ann).id
+  Process.own_user = Fs.user
+
+  ending = each("", "/", "/.", "/.//./", "/below/..", "/below/../.")
+  folder = system.any_path("/above/state{ending}")
+  var expected: Text? = none, actual: Text? = none
+  io.make_private_folders(folder) catch e { expected = "{e}" }
+  { _lock = Store.new(folder, "backup").lock() } catch e { actual = e.reason }
+  expect actual == expected
 }
