@@ -13,6 +13,8 @@
 4. A job that keeps failing reminds me at every interval, and a date far in the future can't silence it until then.
 5. I hear nothing when nothing has changed: another date, process number or temporary name isn't news.
 6. Trouble with the history never stops my job from running, and never changes its exit code.
+7. A run whose failure is silenced, or that succeeds with nothing to report, writes nothing to standard output or to standard error.
+8. Other users can't read my histories.
 
 ## Other rules
 - A job that exits with 0 has succeeded, and its output is dropped, even on standard error.
@@ -27,7 +29,8 @@
 - While a history exists but can't be read or saved, a run that succeeds prints a warning. The recovery notice waits until it can be saved.
 - Runs of one job may overlap, and are recorded in the order that they end. One that can't get the history's lock in 30 s does without the history.
 - A run in which hush is killed before it has saved or printed anything isn't counted.
-- Histories are private to the user. They hold each incident's last line of output, and not the command line.
+- Histories hold each incident's last line of output, and not the command line.
+- A history folder that another user may have planted is refused as "access is denied". That's one that belongs, or whose link belongs, to someone other than me, root and the owner of the folder above, unless the folder above is root's and only root can write to it, or I'm not root and it's mine and not world-writable. It's also any link in a world-writable folder that isn't sticky. `--state .` is never refused for this.
 - The job gets hush's input, descriptors and variables, apart from most that begin with `STET_`. It runs in its own session, so it can't prompt on /dev/tty.
 - SIGTERM, SIGINT, SIGHUP and SIGQUIT are passed on to the job's process group. A job that times out gets SIGTERM, and SIGKILL 10 s later.
 - Output is read for 2 s after the job exits. A process that it left behind keeps running, but can't write to those streams after that.

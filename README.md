@@ -32,6 +32,12 @@ The last of those prints:
 
 Options go before the command. Reports go to standard output. hush exits with the job's code: 128 plus the signal if it was killed, 124 if it timed out, 126 if it couldn't start and 127 if it wasn't found. Its own codes are 2 for a wrong option, and 125 if the job succeeded but a report couldn't be printed.
 
+## The history folder
+
+A folder that hush makes has mode 700, and the files that it writes have mode 600. A folder that already exists keeps its mode, and hush says nothing about it. **Anyone who can write to the folder can tamper with the histories,** and so silence a failure or lose its counts. Anyone who can list it sees the files' names, which are hashes of the jobs' names.
+
+hush refuses a folder that another user may have planted, such as theirs in /tmp, with "access is denied". It then prints a warning and every failure in full. Choose another folder, or `chown` it.
+
 ## What counts as the same failure
 
 A fingerprint is made of the exit status and the last lines of standard error and of standard output, with these masked:
@@ -53,6 +59,6 @@ Proved about the order of saving and printing, in src/notifier.stet:
 - A new problem isn't saved until it has been printed.
 - The step that delivers a notice saves it first, and doesn't drop it from the history until it has been printed. A notice that an earlier run left is printed when the history is loaded.
 
-Only tested: masking and fingerprints, the text of reports and the numbers in it, detecting damage, reading back a saved history, running the job, and how the proved steps add up over many runs. Those tests include a model of the spec, overlapping runs, and simulated kills, power cuts and disk faults. A checksum is checked on every load.
+Only tested: masking and fingerprints, the text of reports and the numbers in it, detecting damage, reading back a saved history, which folders are refused, the modes of files, that standard error stays empty, running the job, and how the proved steps add up over many runs. Those tests include a model of the spec, overlapping runs, and simulated kills, power cuts and disk faults. A checksum is checked on every load.
 
 A job that printed 2 GB was reported in 4 s, with 14 MB of memory.

@@ -3,6 +3,7 @@ import codec
 import io
 import json
 import sha256
+import ./folders
 import ./history { History }
 
 pub type Store { folder: Path, key: Text }
@@ -29,7 +30,7 @@ pub fn Store.exists(self) -> Bool {
 }
 
 pub fn Store.lock(self) -> io.Lock {
-  io.make_private_folders(@folder) catch e { fail unusable(e) }
+  folders.prepare(@folder) catch e { fail unusable(e) }
   io.lock("{@folder}/{@key}.lock", lock_wait) catch e { fail unusable(e) }
 }
 

@@ -23,6 +23,7 @@ table User | id: Int {
   root     | 0
   ann      | 1000
   bob      | 1001
+  cy       | 1002
 }
 
 test "a folder is refused exactly if io.make_private_folders refuses it"
@@ -45,8 +46,11 @@ test "a folder is refused exactly if io.make_private_folders refuses it"
 
   ending = each("", "/", "/.", "/.//./", "/below/..", "/below/../.")
   folder = system.any_path("/above/state{ending}")
+
+  // The built program resolves a final .. before that check, and the fake disk doesn't.
+  checked = if ending.contains("..") { real } else { folder }
   var expected: Text? = none, actual: Text? = none
-  io.make_private_folders(folder) catch e { expected = "{e}" }
+  io.make_private_folders(checked) catch e { expected = "{io.error(folder, e.reason)}" }
   { _lock = Store.new(folder, "backup").lock() } catch e { actual = e.reason }
   expect actual == expected
 }

@@ -82,5 +82,12 @@ done
 expect_usual "$HOME/.local/state/hush"
 (export XDG_STATE_HOME="$PWD/xdg" && expect_usual xdg/hush)
 
-# Root can use a folder that belongs to someone else.
-if chown 1000 open 2> /dev/null; then expect_usual open --state open; fi
+# The rest needs root. It can use another user's folder, but not one that anyone could have put there.
+chown 1000 open 2> /dev/null && [ "$(id -u)" = 0 ] || exit 0
+expect_usual open --state open
+mv open mode-1777
+for name in open open/ open/. open/below/..; do
+  hush_exits 1 --state "mode-1777/$name" --name job false
+  expect_text 'access is denied'
+  expect_text 'FAILED: job'
+done
