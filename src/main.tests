@@ -5,8 +5,8 @@ import io
 import system
 import tasks
 import server/scenarios {
-  CommandResult, start_command, move_clock, read_file_bytes, run_command, set_disk_fault, wait,
-  write_file,
+  CommandResult, main_host, start_command, move_clock, read_file_bytes, run_command, set_disk_fault,
+  wait, write_file,
 }
 
 with scenarios
@@ -225,6 +225,23 @@ test "a folder that another user may have planted is refused, and the failure is
     }
 
     expect io.list_names("/tmp/state").is_empty()
+  })
+}
+
+test "on a disk that ignores modes, a history is kept only if it's private" {
+  with_tool(() => {
+    mode = 0o700 + each(0..64)
+    main_host().edit_disk(disk => { disk.fixed_mode = mode })
+    expect run_backup(1, "disk full").contains(full_failure)
+    second = run_backup(1, "disk full")
+
+    if mode == 0o700 {
+      expect second == ""
+    } else {
+      expect io.list(state_folder).all(entry => entry.stat.size == 0)
+      expect second.contains(full_failure) and second.contains("other users could read it")
+      expect run_backup(0) == ""
+    }
   })
 }
 
