@@ -4,6 +4,7 @@
 - **What is a job's "ending"?** Taken to be how it ended (its exit code or signal) and the last lines of each of its two streams. A change further up is the same problem.
 - **"Exactly one" notice, when the wrapper is killed.** Printing and saving can't be one step. A notice with counts is saved before it's printed, so it's never lost. If a run is cut off around the printing, the next run prints that same notice and says that it may be a repeat.
 - **Are elapsed times "dates"?** They're masked too, after "after", "took" or "in". Otherwise every `curl` failure would be new.
+- **A disk that ignores modes,** such as FAT, may open every file to other users. Silence needs a history, and a history there can't be private. Privacy wins: none is saved, so every failure is printed, with a warning.
 - **Counts in a damaged history** can't be trusted, so they're given up. The report says so.
 
 ## Rules that must always hold
@@ -29,9 +30,10 @@
 - While a history exists but can't be read or saved, a run that succeeds prints a warning. The recovery notice waits until it can be saved.
 - Runs of one job may overlap, and are recorded in the order that they end. One that can't get the history's lock in 30 s does without the history.
 - A run in which hush is killed before it has saved or printed anything isn't counted.
+- If hush is killed just as it tests whether a folder keeps files private, an empty `.hush-*` file is left there.
 - Histories hold each incident's last line of output, and not the command line.
 - A history folder that another user may have planted is refused as "access is denied". That's one that belongs, or whose link belongs, to someone other than me, root and the owner of the folder above, unless the folder above is root's and only root can write to it, or I'm not root and it's mine and not world-writable. It's also any link in a world-writable folder that isn't sticky. `--state .` is never refused for this.
 - The job gets hush's input, descriptors and variables, apart from most that begin with `STET_`. It runs in its own session, so it can't prompt on /dev/tty.
 - SIGTERM, SIGINT, SIGHUP and SIGQUIT are passed on to the job's process group. A job that times out gets SIGTERM, and SIGKILL 10 s later.
 - Output is read for 2 s after the job exits. A process that it left behind keeps running, but can't write to those streams after that.
-- Output beyond 4 MiB goes to an unnamed file in `$TMPDIR` or /tmp. If that can't be written, it stays in memory.
+- Output beyond 4 MiB goes to an unnamed file in `$TMPDIR` or /tmp. If that can't be written or can't be private, it stays in memory.

@@ -36,7 +36,7 @@ Options go before the command. Reports go to standard output. hush exits with th
 
 A folder that hush makes has mode 700, and the files that it writes have mode 600. A folder that already exists keeps its mode, and hush says nothing about it. **Anyone who can write to the folder can tamper with the histories,** and so silence a failure or lose its counts. Anyone who can list it sees the files' names, which are hashes of the jobs' names.
 
-hush refuses a folder that another user may have planted, such as theirs in /tmp, with "access is denied". It then prints a warning and every failure in full. Choose another folder, or `chown` it.
+hush refuses a folder that another user may have planted, such as theirs in /tmp, with "access is denied". It then prints a warning and every failure in full. Choose another folder, or `chown` it. It does the same on a disk that would open the files to other users whatever their mode, as FAT and SMB mounts often do.
 
 ## What counts as the same failure
 

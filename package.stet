@@ -4,3 +4,5 @@ stet 55 sha384:26ddffcae810c9e652173bd82c143449b901fbec22662ef3d37be99e9c436ea6b
 limits src/main.stet
   may run anything
   may edit $--state, $HOME/.local/state/hush, $XDG_STATE_HOME/hush, $TMPDIR, /tmp
+  // It writes a remark to standard error, which the simulated tests can't see. Use folders.prepare.
+  nobody may use io.make_private_folders

@@ -3,6 +3,7 @@
 import file_changes
 import io
 import settings
+import ./folders
 
 // This much of the end is always in memory.
 pub const tail_bytes = 1 << 20
@@ -33,7 +34,9 @@ pub fn Capture.each_chunk(self, handle: fn([u8]) fails io.Error) {
 
 fn Capture.spool_all_but_tail(edit self) {
   if @spool is none {
-    @spool = file_changes.create_unnamed(settings.path("TMPDIR") else "/tmp")
+    folder = settings.path("TMPDIR") else "/tmp"
+    if not folders.keeps_files_private(folder) { fail io.error(folder, :denied) }
+    @spool = file_changes.create_unnamed(folder)
   }
 
   file = @spool else panic("it was just created")

@@ -19,3 +19,12 @@ test "a long stream is kept whole, wherever the disk fills up" {
   expect kept == written and capture.tail() == written.last_items(1 << 20)
   expect (capture.recent.size < 4 << 20) == (free_bytes > written.size)
 }
+
+test "a long stream stays in memory if its temporary file couldn't be private" {
+  io.make_folders("/tmp")
+  Fs.fixed_mode = 0o755
+  var capture = Capture.new()
+  capture.add(List.filled(5 << 20, u8(0)))
+  expect capture.spool is none and capture.recent.size == 5 << 20
+  expect io.list_names("/tmp").is_empty()
+}

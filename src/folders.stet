@@ -1,6 +1,6 @@
-// Makes the folder for histories, and decides whether one that's already there can be trusted.
-// io.make_private_folders does the same, but it also remarks on standard error if other users can
-// enter the folder, and cron would mail that after every run.
+// Makes the folder for histories, and decides whether a folder can be trusted. The library's own
+// checks write remarks to standard error, which cron would mail after every run.
+import codec
 import file_details
 import io
 import system
@@ -11,9 +11,11 @@ const root_user = 0
 // Bits of a mode.
 const group_can_write = 0o020
 const all_can_write = 0o002
+const others_have_access = 0o077
 const sticky = 0o1000
 
-// A folder that exists keeps its mode. Fails with :denied if another user may have planted it.
+// Does what io.make_private_folders does, without its remark. A folder that exists keeps its mode.
+// Fails with :denied if another user may have planted it.
 pub fn prepare(folder: Path) fails io.Error {
   system.private_file_modes()
   io.make_folders(folder)
@@ -24,6 +26,15 @@ pub fn prepare(folder: Path) fails io.Error {
   if may_be_planted(entry, target, parent_metadata(path), Process.user()) {
     fail io.error(folder, :denied)
   }
+}
+
+// Returns false on a disk that ignores modes and lets other users in, as FAT and SMB mounts often
+// do. Ask before you create a private file, since the runtime would go ahead there, with a remark.
+pub fn keeps_files_private(folder: Path) -> Bool fails io.Error {
+  path: Path = "{folder}/.hush-{codec.hex(Random.bytes(16))}"
+  probe = io.lock(path, 0s)  // This creates a file with mode 600, and makes no such remark.
+  io.remove(path, durable: false)
+  file_details.metadata_of(probe.file).mode & others_have_access == 0
 }
 
 // `entry` is what has the folder's name in `parent`: either `target` itself, or a link to it.

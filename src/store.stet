@@ -53,6 +53,11 @@ pub fn Store.save(self, history: History) {
   if history.outage is none and history.unsent.is_empty() {
     io.remove(@file()) catch e { fail unusable(e) }
   } else {
+    is_private = folders.keeps_files_private(@folder) catch e { fail unusable(e) }
+    if not is_private {
+      fail Unusable { reason: "its disk ignores modes, so other users could read it" }
+    }
+
     io.save_private(@file(), encode(history)) catch e { fail unusable(e) }
   }
 }
