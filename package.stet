@@ -6,3 +6,4 @@ limits src/main.stet
   may edit $--state, $HOME/.local/state/hush, $XDG_STATE_HOME/hush, $TMPDIR, /tmp
   // It writes a remark to standard error, which the simulated tests can't see. Use folders.prepare.
   nobody may use io.make_private_folders
+  only src/folders may use system.any_path

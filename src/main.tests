@@ -215,6 +215,7 @@ test "while the history can't be saved, failures are printed and the counts are 
 }
 
 test "a folder that another user may have planted is refused, and the failure is printed" {
+  set_time_limit(120s)  // --thorough also runs it with damaged paths, which is slow.
   with_tool(() => {
     io.make_folders("/tmp/state")
     file_details.chown("/tmp/state", 1000, none)
