@@ -4,10 +4,23 @@
 // - A notice with counts is saved before it's printed, and is removed afterward. At worst the next
 //   run prints the same notice, and its counts never go into a second one.
 import ./ending { Ending }
-import ./history { History, Verdict }
+import ./history { History, Notice, Outage, Verdict }
 import ./job { Run }
 import ./report { Report }
 import ./store { Store, Unusable }
+
+// The history couldn't be looked for, locked, read, moved aside or saved.
+pub spec fn has_store_failed() -> Bool {
+  Store.exists failed _
+    or Store.lock failed _
+    or Store.load failed _
+    or Store.set_aside failed _
+    or Store.save failed _
+}
+
+spec fn is_recovery_from(notice: Notice, outage: Outage) -> Bool {
+  notice.kind is :recovery and notice.outage == outage
+}
 
 pub fn report_failure(
   edit report: Report,
@@ -55,6 +68,40 @@ pub fn report_failure(
 }
 
 pub fn report_success(edit report: Report, store: Store) {
+  // If there's a history, it's loaded, and nothing is left open or unsent in it.
+  claim if succeeds and not has_store_failed() {
+    Store.exists returned false
+      or (Store.load returned _
+        and last Store.save(_, saved) returned _
+        and saved.outage is none
+        and saved.unsent.is_empty())
+  }
+
+  // An outage that was open gets its recovery notice, with all of its counts.
+  claim if succeeds and not has_store_failed() {
+    after Store.load(_) returned some(loaded) {
+      if loaded.outage is some(outage) {
+        any Report.print_notice(_, notice, _) returned _ { is_recovery_from(notice, outage) }
+      }
+    }
+  }
+
+  // Wherever the run is cut off, the outage is still in the file or its recovery has been printed.
+  claim before Store.save(_, saved) {
+    Store.load returned _
+      and every Store.load(_) returned loaded {
+        if loaded?.outage is some(outage) {
+          (any notice in saved.unsent { is_recovery_from(notice, outage) })
+            or any Report.print_notice(_, notice, _) returned _ { is_recovery_from(notice, outage) }
+        }
+      }
+  }
+
+  // There's a warning exactly if the history is damaged or can't be used.
+  claim if succeeds {
+    (Report.print_warning returned _) == (has_store_failed() or Store.load returned none)
+  }
+
   {
     if not store.exists() { return }  // A healthy job writes nothing to the disk.
     _lock = store.lock()
@@ -103,6 +150,13 @@ fn save_and_print_notices(edit report: Report, store: Store, take history: Histo
     every notice in (old history).unsent {
       saved.unsent.has(notice)
         or any Report.print_notice(_, printed, _) returned _ { printed == notice }
+    }
+  }
+
+  // Every notice is printed.
+  claim if succeeds {
+    every notice in (old history).unsent {
+      any Report.print_notice(_, printed, _) returned _ { printed == notice }
     }
   }
 
