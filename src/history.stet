@@ -37,15 +37,21 @@ pub fn History.new() -> History { History {} }
 // What to do about a failure. All but a silenced one are printed in full.
 pub type Verdict = new | changed | reminded | silenced
 
-spec fn silenced_in(outage: Outage) -> Int { outage.incidents.sum(incident => incident.silenced) }
+pub spec fn silenced_in(outage: Outage) -> Int {
+  outage.incidents.sum(incident => incident.silenced)
+}
+
+// The silenced failures that no notice has counted yet.
+pub spec fn History.uncounted(self) -> Int {
+  if @outage is some(outage) { silenced_in(outage) } else { 0 }
+}
 
 // The silenced failures that the administrator has yet to hear of.
 spec fn History.owed(self) -> Int {
-  @unsent.sum(notice => silenced_in(notice.outage))
-    + if @outage is some(outage) { silenced_in(outage) } else { 0 }
+  @unsent.sum(notice => silenced_in(notice.outage)) + @uncounted()
 }
 
-spec fn History.is_open(self, fingerprint: Text) -> Bool {
+pub spec fn History.is_open(self, fingerprint: Text) -> Bool {
   @outage is some(outage)
     and any incident in outage.incidents { incident.fingerprint == fingerprint }
 }
@@ -78,6 +84,9 @@ pub fn History.record_failure(
     } else {
       outage.reminded_at == now
         and @unsent.size == (old @unsent).size + 1
+        and @unsent.last() is some(notice)
+        and notice.kind is :reminder
+        and silenced_in(notice.outage) == silenced_in(was)
         and silenced_in(outage) == 0
     }
   }

@@ -4,7 +4,7 @@
 // - A notice with counts is saved before it's printed, and is removed afterward. At worst the next
 //   run prints the same notice, and its counts never go into a second one.
 import ./ending { Ending }
-import ./history { History, Notice, Outage, Verdict }
+import ./history { History, Notice, Outage, Verdict, silenced_in }
 import ./job { Run }
 import ./report { Report }
 import ./store { Store, Unusable }
@@ -16,6 +16,10 @@ pub spec fn has_store_failed() -> Bool {
     or Store.load failed _
     or Store.set_aside failed _
     or Store.save failed _
+}
+
+pub spec fn is_printed_in_full(run: Run) -> Bool {
+  any Report.print_failure(_, _, printed) returned _ { printed == run }
 }
 
 spec fn is_recovery_from(notice: Notice, outage: Outage) -> Bool {
@@ -31,7 +35,7 @@ pub fn report_failure(
 ) {
   // A failure is printed in full, unless the rules silenced it and the history was then saved.
   claim if succeeds {
-    (any Report.print_failure(_, _, printed) returned _ { printed == run })
+    is_printed_in_full(run)
       or (History.record_failure returned :silenced
         and Store.save returned _
         and Store.save never failed)
@@ -45,6 +49,31 @@ pub fn report_failure(
   // A damaged history silences nothing.
   claim if succeeds {
     after Store.load(_) returned none { Report.print_failure returned _ }
+  }
+
+  // A failure that the loaded history doesn't have open is printed in full.
+  claim if succeeds {
+    is_printed_in_full(run)
+      or any Store.load(_) returned some(loaded) { loaded.is_open(ending.fingerprint) }
+  }
+
+  // One that isn't printed leaves one more count in the file than was loaded from it.
+  claim if succeeds {
+    is_printed_in_full(run)
+      or (last Store.save(_, saved) returned _
+        and any Store.load(_) returned some(loaded) { saved.uncounted() == loaded.uncounted() + 1 })
+  }
+
+  // If the clock is an interval or more from the last reminder, one is printed with every count.
+  claim if succeeds and not has_store_failed() {
+    after Store.load(_) returned some(loaded) {
+      if loaded.outage is some(outage) {
+        (any Clock.now() returned now { -interval < now - outage.reminded_at < interval })
+          or any Report.print_notice(_, notice, _) returned _ {
+            notice.kind is :reminder and silenced_in(notice.outage) == silenced_in(outage)
+          }
+      }
+    }
   }
 
   var is_printed = false
