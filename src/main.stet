@@ -38,6 +38,10 @@ type Interval = Duration where it > 0s, "has to be more than 0s"
 // The exit code if the job succeeded, but what had to be said about it couldn't be printed.
 const lost_report_code: u8 = 125
 
+// Only the notifier changes a history, so its claims cover every change.
+claim never uses Store.save except [notifier.report_failure, notifier.report_success]
+claim never uses Store.set_aside except [notifier.report_failure, notifier.report_success]
+
 fn Options.job_name(self) -> Text {
   words = [copy @command.text()] + @arguments.texts()
   @name else shlex.join(words.map(word => word[..]))
@@ -51,6 +55,25 @@ fn Options.state_folder(self) -> Path? {
 }
 
 fn report_run(options: Options, run: Run) fails io.Error {
+  claim if succeeds {
+    run.status is :exited(0) or notifier.is_printed_or_counted(run)
+  }
+
+  claim if fails { notifier.has_printing_failed() }
+
+  // A failure is judged by its own ending, and by the options that were given.
+  claim before notifier.report_failure(_, _, reported, failure, interval) {
+    run.status is not :exited(0)
+      and reported == run
+      and interval == options.remind
+      and any ending.of_run(ended, lines, _) returned its_ending {
+        ended == run and lines == options.lines and its_ending == failure
+      }
+  }
+
+  // Only a success can close the incidents.
+  claim before notifier.report_success(_, _) { run.status is :exited(0) }
+
   var report = Report.new(options.job_name())
   folder = options.state_folder() else {
     if run.status.is_success() { return }
@@ -72,6 +95,23 @@ fn report_run(options: Options, run: Run) fails io.Error {
 }
 
 fn main() -> u8 {
+  // A failure is printed in full, or silenced and saved, or else hush says that it couldn't print.
+  claim after job.run(_, _, _) returned run {
+    run.status is :exited(0)
+      or notifier.is_printed_or_counted(run)
+      or (notifier.has_printing_failed() and Log.line called)
+  }
+
+  // A success goes to the notifier, if there's anywhere that a history could be.
+  claim after job.run(_, _, _) returned run {
+    run.status is not :exited(0)
+      or notifier.report_success called
+      or Options.state_folder returned none
+  }
+
+  // No run is recorded twice.
+  claim notifier.report_failure.calls.size <= 1
+
   options = cli.read<Options>("hush") catch e { return cli.report(e) }
   run = job.run(options.command.setting(), options.arguments.texts(), options.timeout else forever)
   report_run(options, run) catch e {

@@ -10,7 +10,7 @@ import ./report { Report }
 import ./store { Store, Unusable }
 
 // The history couldn't be looked for, locked, read, moved aside or saved.
-pub spec fn has_store_failed() -> Bool {
+spec fn has_store_failed() -> Bool {
   Store.exists failed _
     or Store.lock failed _
     or Store.load failed _
@@ -18,8 +18,22 @@ pub spec fn has_store_failed() -> Bool {
     or Store.save failed _
 }
 
-pub spec fn is_printed_in_full(run: Run) -> Bool {
+// The history is damaged, or can't be used.
+pub spec fn has_history_trouble() -> Bool { Store.load returned none or has_store_failed() }
+
+spec fn is_printed_in_full(run: Run) -> Bool {
   any Report.print_failure(_, _, printed) returned _ { printed == run }
+}
+
+pub spec fn is_printed_or_counted(run: Run) -> Bool {
+  is_printed_in_full(run)
+    or (History.record_failure returned :silenced
+      and Store.save returned _
+      and not has_history_trouble())
+}
+
+pub spec fn has_printing_failed() -> Bool {
+  Report.print_failure failed _ or Report.print_notice failed _ or Report.print_warning failed _
 }
 
 spec fn is_recovery_from(notice: Notice, outage: Outage) -> Bool {
@@ -34,12 +48,7 @@ pub fn report_failure(
   interval: Duration,
 ) {
   // A failure is printed in full, unless the rules silenced it and the history was then saved.
-  claim if succeeds {
-    is_printed_in_full(run)
-      or (History.record_failure returned :silenced
-        and Store.save returned _
-        and Store.save never failed)
-  }
+  claim if succeeds { is_printed_or_counted(run) }
 
   // A new problem isn't remembered until it has been printed.
   claim before Store.save(_, _) {
@@ -127,9 +136,7 @@ pub fn report_success(edit report: Report, store: Store) {
   }
 
   // There's a warning exactly if the history is damaged or can't be used.
-  claim if succeeds {
-    (Report.print_warning returned _) == (has_store_failed() or Store.load returned none)
-  }
+  claim if succeeds { (Report.print_warning returned _) == has_history_trouble() }
 
   {
     if not store.exists() { return }  // A healthy job writes nothing to the disk.
