@@ -42,6 +42,24 @@ const lost_report_code: u8 = 125
 claim never uses Store.save except [notifier.report_failure, notifier.report_success]
 claim never uses Store.set_aside except [notifier.report_failure, notifier.report_success]
 
+// Nothing is written to standard output unless there's news, or a failure that can't be remembered.
+claim before io.write_stdout(_) {
+  notifier.has_news()
+    or (Options.state_folder returned none
+      and any job.run(_, _, _) returned run { run.status is not :exited(0) })
+}
+
+// Standard error is only for a wrong command line, and for a report that couldn't be printed.
+claim before cli.report(_) { job.run never called }
+claim before log_lost_report(_) { notifier.has_printing_failed() }
+
+// There's no other way to either stream.
+claim never uses Stdout except [io.write_stdout, cli.read, cli.report]
+claim never uses Log except [log_lost_report, cli.report, io.lock]
+
+// io.lock only writes to standard error during a wait that has no end.
+claim before io.lock(_, wait) { wait != forever }
+
 fn Options.job_name(self) -> Text {
   words = [copy @command.text()] + @arguments.texts()
   @name else shlex.join(words.map(word => word[..]))
@@ -94,12 +112,14 @@ fn report_run(options: Options, run: Run) fails io.Error {
   notifier.report_failure(edit report, store, run, failure, options.remind)
 }
 
+fn log_lost_report(e: io.Error) { Log.line("hush: the report couldn't be printed: {e}") }
+
 fn main() -> u8 {
   // A failure is printed in full, or silenced and saved, or else hush says that it couldn't print.
   claim after job.run(_, _, _) returned run {
     run.status is :exited(0)
       or notifier.is_printed_or_counted(run)
-      or (notifier.has_printing_failed() and Log.line called)
+      or (notifier.has_printing_failed() and log_lost_report called)
   }
 
   // A success goes to the notifier, if there's anywhere that a history could be.
@@ -115,7 +135,7 @@ fn main() -> u8 {
   options = cli.read<Options>("hush") catch e { return cli.report(e) }
   run = job.run(options.command.setting(), options.arguments.texts(), options.timeout else forever)
   report_run(options, run) catch e {
-    Log.line("hush: the report couldn't be printed: {e}")
+    log_lost_report(e)
     if run.status.is_success() { return lost_report_code }
   }
 

@@ -254,6 +254,17 @@ test "a lock that's never released doesn't hide a failure" {
   })
 }
 
+test "a silenced run says nothing of a long wait for the lock" {
+  with_tool(() => {
+    _ = run_backup(1, "disk full")
+    lock = io.lock(system.any_path(state_file(".lock")))
+    process = start_command("backup")
+    expect process.wait_for_exit(25s) is none
+    _ = take lock
+    expect process.wait_for_exit(1s) == 1 and process.stdout() == "" and process.stderr() == ""
+  })
+}
+
 // Adds up the silenced failures that the notices in a text count. A notice that's marked as a
 // possible repeat is left out if the same one came earlier.
 fn counted_in(printed: Str) -> Int {

@@ -19,7 +19,7 @@ spec fn has_store_failed() -> Bool {
 }
 
 // The history is damaged, or can't be used.
-pub spec fn has_history_trouble() -> Bool { Store.load returned none or has_store_failed() }
+spec fn has_history_trouble() -> Bool { Store.load returned none or has_store_failed() }
 
 spec fn is_printed_in_full(run: Run) -> Bool {
   any Report.print_failure(_, _, printed) returned _ { printed == run }
@@ -30,6 +30,17 @@ pub spec fn is_printed_or_counted(run: Run) -> Bool {
     or (History.record_failure returned :silenced
       and Store.save returned _
       and not has_history_trouble())
+}
+
+// There's a failure that isn't silenced, a recovery, a notice that an interrupted run left, or
+// trouble with the history.
+pub spec fn has_news() -> Bool {
+  History.record_failure returned :new | :changed | :reminded
+    or has_history_trouble()
+    or any Store.load(_) returned some(loaded) {
+      not loaded.unsent.is_empty()
+        or (loaded.outage is not none and History.record_success returned _)
+    }
 }
 
 pub spec fn has_printing_failed() -> Bool {
