@@ -14,6 +14,10 @@ pub fn Status.is_success(self) -> Bool { self is :exited(0) }
 
 // Returns the exit code that a shell, or timeout(1), would give.
 pub fn Status.exit_code(self) -> u8 {
+  claim if self is :exited(code) { result == code }
+  claim if self is :killed(signal) { result == 128 + signal }
+  claim if self is not :exited(_) | :killed(_) { result != 0 }
+
   match self {
     :exited(code) => u8(code)
     :killed(signal) => u8(128 + signal)

@@ -60,6 +60,9 @@ claim never uses Log except [log_lost_report, cli.report, io.lock]
 // io.lock only writes to standard error during a wait that has no end.
 claim before io.lock(_, wait) { wait != forever }
 
+// Nothing exits on its own, with a code that main didn't choose, apart from --help.
+claim never uses Exit except [cli.read]
+
 fn Options.job_name(self) -> Text {
   words = [copy @command.text()] + @arguments.texts()
   @name else shlex.join(words.map(word => word[..]))
@@ -77,7 +80,7 @@ fn report_run(options: Options, run: Run) fails io.Error {
     run.status is :exited(0) or notifier.is_printed_or_counted(run)
   }
 
-  claim if fails { notifier.has_printing_failed() }
+  claim fails == notifier.has_printing_failed()
 
   // A failure is judged by its own ending, and by the options that were given.
   claim before notifier.report_failure(_, _, reported, failure, interval) {
@@ -127,6 +130,22 @@ fn main() -> u8 {
     run.status is not :exited(0)
       or notifier.report_success called
       or Options.state_folder returned none
+  }
+
+  // With a valid command line, the job is run once, and before the history is so much as named.
+  claim job.run.calls.size <= 1
+  claim job.run returned _ or cli.read<Options> failed _
+  claim before Store.new(_, _) { job.run returned _ }
+
+  // The exit code is the job's, unless that's 0 and a report couldn't be printed.
+  claim every job.run(_, _, _) returned run {
+    succeeds
+      and result
+        == if run.status is :exited(0) and notifier.has_printing_failed() {
+          125
+        } else {
+          run.status.exit_code()
+        }
   }
 
   // No run is recorded twice.
