@@ -27,6 +27,7 @@
 - A clock that's set back by a whole interval or more from the last reminder brings one at once.
 - Blank lines, the spaces around a line and the width of a gap don't change a fingerprint. Only the last 1 MiB of each stream goes into it.
 - A damaged history is reported once, even if the job succeeded, and is kept beside the new one as `.damaged`.
+- A history over 256 MiB, or with a count too large to add to, counts as damaged.
 - While a history exists but can't be read or saved, a run that succeeds prints a warning. The recovery notice waits until it can be saved.
 - Runs of one job may overlap, and are recorded in the order that they end. One that can't get the history's lock in 30 s does without the history.
 - A run in which hush is killed before it has saved or printed anything isn't counted.

@@ -34,6 +34,17 @@ pub History is Json { is_saved = true }
 
 pub fn History.new() -> History { History {} }
 
+// Whether another failure can be counted. Only a damaged history has a count that's too large.
+pub fn History.has_room_to_count(self) -> Bool {
+  outage = @outage else return true
+  has_room(outage.failures)
+    and outage.incidents.all(
+      incident => has_room(incident.failures) and has_room(incident.silenced)
+    )
+}
+
+fn has_room(count: Size) -> Bool { Size.of(count + 1) is not none }
+
 // What to do about a failure. All but a silenced one are printed in full.
 pub type Verdict = new | changed | reminded | silenced
 

@@ -197,6 +197,16 @@ test "a run that succeeds reports a damaged history, once" {
   })
 }
 
+test "a damaged history that can't be moved aside silences nothing" {
+  with_tool(() => {
+    _ = run_backup(1, "disk full")
+    write_file(state_file(".history"), "")
+    io.make_folders(system.any_path(state_file(".history").replace(".history", ".damaged")))
+    for _ in 0..2 { expect run_backup(1, "disk full").ends_with(full_failure) }
+    expect run_backup(0).contains("its history can't be used")
+  })
+}
+
 test "while the history can't be saved, failures are printed and the counts are kept" {
   with_tool(() => {
     expect run_backup(1, "disk full") != "" and run_backup(1, "disk full") == ""

@@ -96,6 +96,9 @@ pub fn report_failure(
     }
   }
 
+  // No history can crash the run, which would lose the failure and its exit code.
+  claim never panics
+
   var is_printed = false
   {
     _lock = store.lock()
@@ -148,6 +151,8 @@ pub fn report_success(edit report: Report, store: Store) {
 
   // There's a warning exactly if the history is damaged or can't be used.
   claim if succeeds { (Report.print_warning returned _) == has_history_trouble() }
+
+  claim never panics
 
   {
     if not store.exists() { return }  // A healthy job writes nothing to the disk.

@@ -62,7 +62,7 @@ fn print_stream(title: Str, output: Capture) {
 
 fn describe_counts(notice: Notice) -> Text {
   outage = notice.outage
-  silenced = outage.incidents.sum(incident => incident.silenced)
+  silenced = outage.incidents.sum(incident => i128(incident.silenced))
   var text = "Failing from {timestamp(outage.since)} to {timestamp(notice.at)}\n"
   text.add("Failures: {outage.failures} in all, {silenced} silenced since the last count\n")
   for incident in outage.incidents {

@@ -14,6 +14,10 @@ pub data Unusable { reason: Text }
 // How long a run waits for another run of the same job, before it does without the history.
 const lock_wait = 30s
 
+// A larger file counts as damaged, since reading it could use up the memory. This is room for
+// hundreds of thousands of open incidents.
+const max_file_bytes = 256 << 20
+
 // A file's name is a hash, since a job's name can be any length, and may have a password in it.
 pub fn Store.new(take folder: Path, job_name: Str) -> Store {
   Store { folder, key: codec.hex(sha256.sha256(job_name)[..16]) }
@@ -36,8 +40,11 @@ pub fn Store.lock(self) -> io.Lock {
 
 // Returns none if the file is damaged.
 pub fn Store.load(self) -> History? {
-  saved = io.read(@file()) catch e {
+  claim if succeeds and result is some(history) { history.has_room_to_count() }
+
+  saved = io.read(@file(), max_file_bytes) catch e {
     if e.reason is :missing { return History.new() }
+    if e.reason is :too_large { return none }
     fail unusable(e)
   }
 
@@ -72,7 +79,8 @@ fn encode(history: History) -> Text {
 fn decode(saved: [u8]) -> History? {
   (first_line, some(body)) = saved.cut('\n') else return none
   if first_line != checksum(body).bytes { return none }
-  json.decode_saved<History>(body) catch _ { none }
+  history = json.decode_saved<History>(body) catch _ { return none }
+  if history.has_room_to_count() { history } else { none }
 }
 
 fn checksum(body: [u8]) -> Text { codec.hex(sha256.sha256(body)) }

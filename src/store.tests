@@ -19,6 +19,18 @@ test "a file with a right checksum and the wrong contents is damaged" {
   expect decode("{checksum(body)}\n{body}") is none
 }
 
+test "a file with a right checksum and a count that can't grow is damaged" {
+  var history = History.new()
+  for name in ["a", "a", "b"] {
+    _ = history.record_failure(Ending { fingerprint: name, summary: name }, Moment.epoch(), 1h)
+  }
+
+  (field, count) = each((`"failures":`, 3), (`"failures":`, 2), (`"silenced":`, 1))
+  room = each(0, 1)
+  body = json.encode(history).replace("{field}{count}", "{field}{(1 << 56) - room}")
+  expect (decode("{checksum(body)}\n{body}") is none) == (room == 0)
+}
+
 table User | id: Int {
   root     | 0
   ann      | 1000

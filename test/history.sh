@@ -43,3 +43,15 @@ expect_text 'Failures: 20 in all, 19 silenced'
 "$PROGRAM" false > /dev/full 2> err || true
 hush_exits 1 false
 expect_text 'NEW FAILURE: false'
+
+# Whatever becomes of the history, the failure is printed and the exit code is the job's.
+for trouble in 'truncate -s 100G "$0"' 'rm "$0"; mkfifo "$0"' 'rm "$0"; mkdir "$0"'; do
+  for job_code in 3 0; do
+    hush_exits 3 --state troubled --name job sh -c 'echo disk full; exit 3'
+    sh -c "$trouble" troubled/*.history
+    hush_exits "$job_code" --state troubled --name job sh -c "echo disk full; exit $job_code"
+    expect_text 'WARNING: job'
+    [ "$job_code" = 0 ] || expect_text 'disk full'
+    rm -r troubled
+  done
+done
