@@ -22,8 +22,19 @@ pub fn Report.new(job_name: Str) -> Report {
   Report { job_name: printf.replace_control_chars(job_name) }
 }
 
+// Something was written, and no failure to write was hidden.
+spec fn is_written() -> Bool { io.write_stdout returned _ and io.write_stdout never failed }
+
+spec fn is_copied_out(output: Capture) -> Bool {
+  output.tail().is_empty() or any Capture.each_chunk(copied, _) returned _ { copied == output }
+}
+
 // Prints how a run ended, and all of its output.
 pub fn Report.print_failure(edit self, headline: Headline, run: Run) {
+  claim if succeeds {
+    is_written() and is_copied_out(run.stderr) and is_copied_out(run.stdout)
+  }
+
   @print_section(headline, "Ended with: {run.status.describe()}\n")
   print_stream("standard error", run.stderr)
   print_stream("standard output", run.stdout)
@@ -31,6 +42,8 @@ pub fn Report.print_failure(edit self, headline: Headline, run: Run) {
 
 // A notice that `is_late` was saved by an earlier run, which may have printed it.
 pub fn Report.print_notice(edit self, notice: Notice, is_late: Bool) {
+  claim succeeds == is_written()
+
   headline: Headline = match notice.kind {
     :reminder => :still_failing
     :recovery => :recovered
@@ -45,7 +58,11 @@ pub fn Report.print_notice(edit self, notice: Notice, is_late: Bool) {
   @print_section(headline, remark + describe_counts(notice))
 }
 
-pub fn Report.print_warning(edit self, message: Str) { @print_section(:warning, "{message}\n") }
+pub fn Report.print_warning(edit self, message: Str) {
+  claim succeeds == is_written()
+
+  @print_section(:warning, "{message}\n")
+}
 
 fn Report.print_section(edit self, headline: Headline, body: Str) {
   gap = if @has_printed { "\n" } else { "" }

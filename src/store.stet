@@ -57,6 +57,16 @@ pub fn Store.set_aside(self) {
 }
 
 pub fn Store.save(self, history: History) {
+  // This history is written, or else it has nothing to remember and the file is removed.
+  claim if succeeds {
+    (history.outage is none and history.unsent.is_empty() and io.remove(@file()) returned _)
+      or io.save_private(@file(), encode(history)) returned _
+  }
+
+  // It's only written as a private file, on a disk that has just kept one private.
+  claim before io.save_private(_, _) { folders.keeps_files_private(@folder) returned true }
+  claim never uses files except [io.save_private, io.remove, folders.keeps_files_private]
+
   if history.outage is none and history.unsent.is_empty() {
     io.remove(@file()) catch e { fail unusable(e) }
   } else {
