@@ -87,6 +87,73 @@ test "other numbers aren't taken for process numbers" {
   expect masked(line) == line
 }
 
+type Pid = Int where 1 <= it <= 4_194_304
+
+// A run's own number is masked wherever it stands, so these tests have none.
+fn masked_by_words(line: Str) -> Text {
+  mask(line, Context { ..example, job_pid: none }).utf8_lossy()
+}
+
+const lines_with_pid: List<Text> = [
+  "Out of memory: Killed process @ (java)",
+  "nginx: worker process @ exited on signal 9",
+  "Process @ waits for ShareLock; blocked by process @.",
+  "E: Could not get lock. It is held by process @",
+  "process @ is still running",
+  "process @ does not exist",
+  "process '@' has gone, as has process #@, and process (@)",
+  "Process: @ ExecStart=/bin/backup (code=exited)",
+  "(process:@): GLib-CRITICAL",
+  `{"level": "error", "process": @,"line": 7}`,
+  "level=error process=@ parent_process=@",
+  "No such process: @",
+  "Sending SIGTERM to process @",
+  "Cannot attach to process @: not permitted",
+  "failed to kill process @",
+  "failed to kill @",
+  "kill: @: no such process",
+  "process id @",
+  "run.sh: line 3: @ Aborted (core dumped)",
+]
+
+test "any process number is masked where the words around it mean a process" (pid: Pid) {
+  for line in lines_with_pid {
+    expect masked_by_words(line.replace("@", "{pid}")) == line.replace("@", "<pid>")
+  }
+}
+
+const lines_with_other_number: List<Text> = [
+  "failed to process @ records",
+  "Unable to process @ of 20",
+  "signup: failed to process @",
+  "could not process (@)",
+  "can't process #@",
+  "couldn’t process @",
+  "failed to fetch and process @ files",
+  "Process @ invoices: FAILED",
+  "failed to process: @ Not Found",
+  "exit code of child process: @",
+  "post_process: @",
+  "post-process @ failed",
+  "process '@_sales.csv': no",
+  "process @.csv: no",
+  "process @% done",
+  "POST /api/process @",
+  "cannot open /data/process/@",
+  "host process@ is down",
+  "failed to kill @ workers",
+  "POST /jobs/kill @",
+  "HTTP @ Aborted",
+  "errno=@ Broken pipe",
+]
+
+test "any count, code or name is kept, even beside a word such as process" (number: Pid) {
+  for template in lines_with_other_number {
+    line = template.replace("@", "{number}")
+    expect masked_by_words(line) == line
+  }
+}
+
 test "a temporary name is masked, and the rest of its path is kept" {
   (folder, name) = each(
     ("/tmp/", "backup.x7GqLw"),

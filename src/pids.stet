@@ -2,14 +2,33 @@
 // surroundings say so, since masking an error code would hide a new problem.
 
 const digits = ascii_set("0123456789")
+const lower_letters = ascii_set_where(c => c is 'a'..='z')
 const word_bytes = ascii_set_where(c => c is 'a'..='z' | 'A'..='Z' | '0'..='9')
 
-// As in "pid 812", "PID=812", "process (812)", "kill: (812)" and "/proc/812".
-const labels: List<Text> = ["pid", "ppid", "pgid", "tid", "process", "process id", "kill", "/proc"]
+// As in "pid 812", "PID=812" and "/proc/812".
+const labels: List<Text> = ["pid", "ppid", "pgid", "tid", "process id", "/proc"]
 const label_separators = ascii_set(" :=#(\"'/")
 
 // As in "SQLSTATE[23000]:", which looks like a syslog tag.
 const code_labels: List<Text> = ["code", "errno", "error", "sqlstate", "status"]
+
+// These make a verb of "process", as in "cannot process 17". The t is the end of "can't".
+const verb_markers: List<Text> = [
+  "to", "not", "cannot", "t", "can", "could", "will", "would", "must", "should", "pre", "post",
+]
+
+// After these it's a noun all the same, as in "SIGTERM to process 812" and "No such process: 812".
+const process_topics: List<Text> = [
+  "attach", "attached", "attaching", "belongs", "connect", "kill", "killed", "killing", "sent",
+  "sighup", "sigint", "sigkill", "signal", "sigterm", "spawned", "started", "stopping", "such",
+  "term", "terminating",
+]
+
+// These follow a process number, though they end as a plural does.
+const non_plurals: List<Text> = [
+  "appears", "dies", "does", "exists", "exits", "fails", "has", "holds", "is", "needs", "owns",
+  "runs", "seems", "status", "uses", "waits", "was",
+]
 
 // What a shell prints after the number of a child that a signal has ended.
 const signal_messages: List<Text> = [
@@ -34,7 +53,8 @@ pub fn pid_end(line: [u8], at: Size, job_pid: Int?) -> Size? {
   after = line[end..]
   is_pid = has_label(before, label_separators, labels)
     or is_syslog_tag(before, number, after)
-    or (after.starts_with(" ") and signal_messages.any(text => after[1..].starts_with(text)))
+    or follows_process_word(before, after)
+    or is_signal_report(before, after)
     or (job_pid is some(pid) and number.to_int() == pid)
   if is_pid { end } else { none }
 }
@@ -47,14 +67,69 @@ fn is_syslog_tag(before: [u8], number: [u8], after: [u8]) -> Bool {
     and not has_label(before, ascii_set(" ["), code_labels)
 }
 
-// Whether `before` ends with one of `names` as a whole word, in either case, and then separators.
+// As in "line 3: 812 Killed", but not "errno 32 Broken pipe" or "HTTP 409 Aborted".
+fn is_signal_report(before: [u8], after: [u8]) -> Bool {
+  after.starts_with(" ")
+    and signal_messages.any(text => after[1..].starts_with(text))
+    and not has_label(before, label_separators, code_labels)
+    and not has_label(before, " ", ["http"])
+}
+
+// As in "process 812 died" and "kill: (812)". Both are everyday words too, so this has to rule out
+// "process1", "/api/process 500", "failed to process 17" and "exit code of the process: 2".
+fn follows_process_word(before: [u8], after: [u8]) -> Bool {
+  label = find_label(before, label_separators, ["process", "kill"]) else return false
+  is_in_name = label.gap.is_empty() or label.gap.has('/') or label.lead.ends_with("/")
+  if is_in_name or is_start_of_word(after) or is_count(after) { return false }
+  if label.word.equals_no_case_ascii("kill") or label.gap.has('=') { return true }
+
+  is_verb = has_label(label.lead, ascii_set(" -_"), verb_markers)
+  ends_phrase =
+    label.gap.starts_with(": ") and label.lead.trim_end().last() is some(byte) and byte.is_letter()
+  not (is_verb or ends_phrase) or is_about_process(label.lead)
+}
+
+// Whether a number goes on, as in "2024_sales", "17.csv" and "80%".
+fn is_start_of_word(after: [u8]) -> Bool {
+  match after {
+    ['%' | '_', ..] => true
+    ['.' | '-', next, ..] | [next, ..] => word_bytes.has(next)
+    [] => false
+  }
+}
+
+// Whether a plural follows a number, as in "17 records".
+fn is_count(after: [u8]) -> Bool {
+  rest = after.strip_prefix(" ") else return false
+  word = rest[..rest.skip(0, lower_letters)]
+  word.ends_with("s") and not non_plurals.any(other => other.bytes == word)
+}
+
+// Whether the last word, apart from a "to" and a signal's number, is one that's said of a process.
+fn is_about_process(lead: [u8]) -> Bool {
+  has_label(find_label(lead, " ", ["to"])?.lead else lead, ascii_set(" 0123456789"), process_topics)
+}
+
+// The text before a number, cut into a word, what leads up to that, and the separators after it.
+data Label { lead: [u8], word: [u8], gap: [u8] }
+
 fn has_label(before: [u8], separators: AsciiSet, names: [Text]) -> Bool {
+  find_label(before, separators, names) is not none
+}
+
+// Finds one of `names` as a whole word, in either case, with only separators after it.
+fn find_label(before: [u8], separators: AsciiSet, names: [Text]) -> Label? {
   var end = before.size
   while end > 0 and separators.has(before[end - 1]) { end -= 1 }
-  names.any(name => {
+  for name in names {
     start = end - name.size
-    start >= 0
+    is_whole_word = start >= 0
       and before[start..end].equals_no_case_ascii(name)
       and (start == 0 or not word_bytes.has(before[start - 1]))
-  })
+    if is_whole_word {
+      return Label { lead: before[..start], word: before[start..end], gap: before[end..] }
+    }
+  }
+
+  none
 }
