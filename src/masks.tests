@@ -1,3 +1,4 @@
+import random
 import time
 
 const example = Context {
@@ -172,6 +173,91 @@ test "names that a person chose are kept" {
   line =
     each("/tmp/users.csv", "/tmp/db.tar.gz", "/srv/x7GqLw", "tmpfs is full", "data.tmp", "/tmp")
   expect masked(line) == line
+}
+
+type Letter = u8 where 'a' <= it <= 'z'
+type Word = List<Letter> where 1 <= it.size <= 12 and not is_marker(spelled(it))
+
+// These words say that a name is temporary or has a process number, so they're meant to be masked.
+fn is_marker(word: Str) -> Bool {
+  word.starts_with("tmp") or word is "pid" | "ppid" | "pgid" | "tid"
+}
+
+expect masked("/tmp/pid2.db") == "/tmp/pid<pid>.db"
+expect masked("/tmp/tmpaaaaaaaa-1970-01-01.csv") == "/tmp/<temp>"
+
+fn spelled(word: [Letter]) -> Text { word.map(letter => "{Char(letter)}").join("") }
+
+const lines_with_chosen_name: List<Text> = [
+  "/tmp/@.csv: no",
+  "/tmp/@.parquet: no",
+  "/var/tmp/@.tar.bz2: no",
+  "/scratch/U@.csv: no",
+  "/tmp/@2.db is locked.",
+  "/srv/app/tmp/@: no",
+  "/srv/app/tmp/user-@/index: no",
+  "/home/josé/tmp/@: no",
+  "~/tmp/@: no",
+  "./tmp/@1: no",
+  "https://example.com/tmp/@",
+  "/srv/scratch/@: no",
+  "/srv/@.parquet.tmp: no",
+  "table tmp_@ is missing",
+]
+
+test "any name that a person chose is kept, even in or beside a tmp" (word: Word) {
+  for template in lines_with_chosen_name {
+    line = template.replace("@", spelled(word))
+    expect masked(line) == line
+  }
+}
+
+test "a name with a date in it loses only the date" (word: Word, seconds: u32) {
+  moment = Moment.from_seconds(Int(seconds) % 4_102_444_800)
+  name = spelled(word)
+  for date in [time.format(moment), "{time.date(moment)}", "{time.date(moment)}".replace("-", "")] {
+    expect masked("/tmp/{name}-{date}.csv: no") == "/tmp/{name}-<date>.csv: no"
+  }
+}
+
+expect masked("table tmp_invoice and tmp.customers") == "table tmp_invoice and tmp.customers"
+expect masked("writing /tmp/x7Gq...failed") == "writing /tmp/<temp>...failed"
+expect masked("‘/tmp/dumpabcdef’ file:///tmp/tmp_abcdefg.csv") == "‘/tmp/<temp>’ file:///tmp/<temp>"
+
+// Returns how many of 1,000 names that mktemp might make from `template` aren't masked.
+fn count_unmasked(folder: Str, template: Str) -> Int {
+  alphabet = "abcdefghijklmnopqrstuvwxyzABCDEFGHIJKLMNOPQRSTUVWXYZ0123456789"
+  var rng = random.new(1), unmasked = 0
+  for _ in 0..1000 {
+    var path = copy folder.bytes
+    for byte in template.bytes {
+      path.push(if byte == 'X' { alphabet[rng.below(62)] } else { byte })
+    }
+
+    if mask(path, example) != "{folder}<temp>".bytes { unmasked += 1 }
+  }
+
+  unmasked
+}
+
+test "the usual random names are always masked" {
+  run_as_written()
+  (folder, template) = each(
+    ("/tmp/", "dumpXXXXXX"),
+    ("/tmp/", "tmpXXXXXXXX.csv"),
+    ("/scratch/", "XXXXXX"),
+    ("/srv/", "tmp.XXXXXXXXXX"),
+    ("/srv/", "data.XXXXXX.tmp"),
+    ("/srv/app/tmp/", "backup.XXXXXX"),
+    ("~/.ansible/tmp/", "ansible-tmp-1799215570.25-812-XXXXXX"),
+  )
+  expect count_unmasked(folder, template) == 0
+}
+
+test "a random name that could pass for a chosen one seldom does" {
+  run_as_written()
+  (folder, template) = each(("/tmp/", "dumpXXXXXX.sql"), ("/srv/app/tmp/", "dumpXXXXXX"))
+  expect count_unmasked(folder, template) <= 15  // The odds are 8 in 1,000.
 }
 
 test "any bytes can be masked, and a line with nothing to mask is left alone" (line: List<u8>) {

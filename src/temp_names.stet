@@ -1,40 +1,121 @@
 // Finds the names of temporary files in a line of a job's output.
+import ./dates
 
 const usual_folders: List<Text> = ["/tmp", "/var/tmp", "/dev/shm"]
+const opening_quotes: List<Text> = ["‘", "“", "„", "«", "»", "「"]
 
+// Any other extension that's this long, or has a digit, may be random.
+const long_extensions: List<Text> = [
+  "7z", "backup", "bz2", "config", "jsonl", "lz4", "mp3", "mp4", "ndjson", "parquet", "pickle",
+  "sha256", "socket", "sqlite", "sqlite3",
+]
+
+const digits = ascii_set("0123456789")
 const name_bytes = ascii_set_where(c => c is 'a'..='z' | 'A'..='Z' | '0'..='9' | '_' | '-' | '.')
 const random_bytes = ascii_set_where(c => c is 'a'..='z' | 'A'..='Z' | '0'..='9' | '_')
 const plain_bytes = ascii_set_where(c => c is 'a'..='z' | '_' | '-')
+
+// What a name is directly in. A namesake, such as /srv/app/tmp, often has lasting names too.
+type Folder = temporary | namesake | other
 
 // Returns the end of the temporary name that starts at `at`, if there is one. That's one part of a
 // path, so the rest still tells "/tmp/x7Gq/users.csv" from "/tmp/x7Gq/orders.csv".
 pub fn temp_name_end(line: [u8], at: Size, temp_folder: Str?) -> Size? {
   if at > 0 and name_bytes.has(line[at - 1]) { return none }
-  name = line[at..line.skip(at, name_bytes)]
-  if name.is_empty() { return none }
+  word = line[at..line.skip(at, name_bytes)]
+  if word.is_empty() { return none }
+  folder = folder_before(line[..at], temp_folder)
+  if folder is :other and not word.contains("tmp") { return none }
 
-  is_temporary = is_marked_temporary(name)
-    or (ends_in_temp_folder(line[..at], temp_folder) and not is_plain(name))
-  if is_temporary { at + name.size } else { none }
+  (name, end) = read_name(line, at)
+  is_temporary = match folder {
+    :temporary => part_after_tmp(name) is not none or not is_plain(name)
+    :namesake => is_marked_temporary(name) or not (is_plain(name) or is_words(name))
+    :other => is_marked_temporary(name)
+  }
+
+  if is_temporary and end > at { end } else { none }
 }
 
-fn ends_in_temp_folder(before: [u8], temp_folder: Str?) -> Bool {
-  folder = before.strip_suffix("/") else return false
-  usual_folders.any(usual => folder.ends_with(usual))
-    or (temp_folder is some(own) and own != "" and folder.ends_with(own))
+// Returns the name at `at` without its dates, which have their own mask, and where it ends.
+fn read_name(line: [u8], at: Size) -> (List<u8>, Size) {
+  var name = List<u8>(), end = at
+  while line.get(end) is some(byte)
+      and name_bytes.has(byte)
+      and not line[end..].starts_with("...") {
+    may_start_date = byte.is_digit() and not dates.is_inside_run(line, end)
+    if may_start_date and dates.date_end(line, end) is some(after_date) {
+      end = after_date
+    } else {
+      name.push(byte)
+      end += 1
+    }
+  }
+
+  (name, end)
+}
+
+fn folder_before(before: [u8], temp_folder: Str?) -> Folder {
+  path = before.strip_suffix("/") else return :other
+  var leads = usual_folders.filter_map(usual => path.strip_suffix(usual))
+  if temp_folder is some(own) and own != "" and path.strip_suffix(own) is some(lead) {
+    leads.push(lead)
+  }
+
+  if leads.is_empty() {
+    :other
+  } else if leads.all(ends_inside_path) {
+    :namesake
+  } else {
+    :temporary
+  }
+}
+
+fn ends_inside_path(text: [u8]) -> Bool {
+  last = text.last() else return false
+  if last >= 0x80 {
+    return not opening_quotes.any(quote => text.ends_with(quote))
+  }
+
+  name_bytes.has(last) or last is '~' | '}'
 }
 
 // Whether a name is temporary in any folder: mktemp's "tmp.Gq7xPb2LwA", Python's "tmpk3_9xw1z", or
-// a copy that's being written, as in "data.4711.tmp" and "data.tmp.4711".
+// a copy that's being written, as in "data.4711.tmp" and "data.tmp.4711". A table's name such as
+// "tmp_invoice" or "tmp.customers" isn't, unless it has just the ten letters that mktemp uses.
 fn is_marked_temporary(name: [u8]) -> Bool {
-  (name.starts_with("tmp.") and name.skip(4, random_bytes) >= 4 + 6)
-    or (name.starts_with("tmp") and name.skip(3, random_bytes) == 3 + 8)
-    or ((name.ends_with(".tmp") or name.contains(".tmp.")) and not is_plain(name))
+  if (name.ends_with(".tmp") or name.contains(".tmp.")) and not is_plain(name) { return true }
+  part = part_after_tmp(name) else return false
+  is_set_apart = name[3] is '.' | '_'
+  part.size == 10 or not (is_set_apart and is_words(part))
 }
 
-// Whether a person seems to have chosen the name: lower-case words and short extensions.
+// Returns what follows "tmp." or "tmp", if it's as long as mktemp or Python would make it.
+fn part_after_tmp(name: [u8]) -> [u8]? {
+  if name.strip_prefix("tmp.") is some(rest) {
+    part = rest[..rest.skip(0, random_bytes)]
+    return if part.size >= 6 { part } else { none }
+  }
+
+  rest = try name.strip_prefix("tmp")
+  if rest.skip(0, random_bytes) == 8 { rest[..8] } else { none }
+}
+
+// Whether a person seems to have chosen a file's name: words, and then the usual extensions.
 fn is_plain(name: [u8]) -> Bool {
   (stem, some(extensions)) = name.cut('.') else return false
-  stem.skip(0, plain_bytes) == stem.size
-    and extensions.split('.').all(part => part.size <= 4 and part.skip(0, plain_bytes) == part.size)
+  is_words(stem) and extensions.split('.').all(is_extension)
+}
+
+// Lower-case words, which may start with a capital and end in one or two digits, as "Shard_12"
+// does.
+fn is_words(text: [u8]) -> Bool {
+  words_end = text.skip(if text.first() is some('A'..='Z') { 1 } else { 0 }, plain_bytes)
+  max_digits = if words_end == 0 { 0 } else { 2 }
+  text.skip(words_end, digits) == text.size and text.size - words_end <= max_digits
+}
+
+fn is_extension(part: [u8]) -> Bool {
+  (part.size <= 4 and part.skip(0, plain_bytes) == part.size)
+    or long_extensions.any(known => known.bytes == part)
 }
