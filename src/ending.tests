@@ -53,3 +53,42 @@ test "the last lines match a plain model" (pieces: List<Piece>, count: u8) {
   expect last_lines(text, count).map(line => line.utf8_lossy())
     == lines.last_items(count).map(line => "{line}")
 }
+
+// Messages that differ only where a mask could be too eager.
+table Trouble | text: Str {
+  missing     | "failed to process: 404"
+  forbidden   | "failed to process: 403"
+  few_rows    | "can't process 17 rows"
+  many_rows   | "can't process 9000 rows"
+  cache       | "/srv/app/tmp/cache"
+  sockets     | "/srv/app/tmp/sockets"
+  users       | "/tmp/users.parquet"
+  orders      | "/tmp/orders.parquet"
+  invoices    | "tmp_invoice"
+  payments    | "tmp_payment"
+}
+
+// What differs between two runs with the same trouble.
+data Noise { seconds: u32, pid: u16, name: u32 }
+
+fn noisy_lines(trouble: Trouble, noise: Noise) -> List<Text> {
+  date = Moment.from_seconds(Int(noise.seconds) % 4_102_444_800)  // This is before the year 2100.
+  pid = 100 + Int(noise.pid)
+  name = "xQ{noise.name.hex(8)}"
+  [
+    "{date} backup[{pid}]: {trouble.text} (see /tmp/{name})",
+    "process {pid}: {trouble.text} {date}",
+    "/srv/app/tmp/{name} {trouble.text} pid={pid}",
+    "{trouble.text}, in worker process {pid} with tmp.{name}",
+  ]
+}
+
+test "two failures have one fingerprint exactly if their trouble is the same" (a: Noise, b: Noise) {
+  (first, second) = (fingerprints_with(a), fingerprints_with(b))
+  expect first == second
+  expect Set.of(first).size == first.size
+}
+
+fn fingerprints_with(noise: Noise) -> List<Text> {
+  Trouble.all.flat_map(trouble => noisy_lines(trouble, noise)).map(line => fingerprint(line))
+}

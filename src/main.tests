@@ -148,6 +148,15 @@ test "--lines sets how much of the output counts" {
   })
 }
 
+test "a name in $TMPDIR is temporary, and the same name elsewhere isn't" {
+  with_tool(() => {
+    options = each("TMPDIR=/scratch", "TMPDIR=/scratch/")
+    expect run_backup(1, "/scratch/x7Gq", options) != ""
+    expect run_backup(1, "/scratch/Lw2p", options) == ""
+    expect run_backup(1, "/scratch/Lw2p") != "" and run_backup(1, "/scratch/x7Gq") != ""
+  })
+}
+
 test "with nowhere to keep a history, every failure is printed" {
   with_tool(() => {
     for _ in 0..2 {

@@ -52,6 +52,8 @@ test "numbers that tell one problem from another are kept" {
     "May not connect",
     "Marker 5",
     "invoice 120270106",
+    "invoice 202701061",
+    "port 10:2222",
   )
   expect masked(line) == line
 }
