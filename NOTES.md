@@ -4,6 +4,11 @@
 - **What is a job's "ending"?** Taken to be how it ended (its exit code or signal) and the last lines of each of its two streams. A change further up is the same problem.
 - **"Exactly one" notice, when the wrapper is killed.** Printing and saving can't be one step. A notice with counts is saved before it's printed, so it's never lost. If a run is cut off around the printing, the next run prints that same notice and says that it may be a repeat.
 - **Are elapsed times "dates"?** They're masked too, after "after", "took" or "in". Otherwise every `curl` failure would be new.
+- **Which names are temporary?** One line can't always tell, so rules 1 and 5 pull against each other.
+  - A name that counts as temporary is masked whole. So /tmp/users and /tmp/orders, which have no extension, are the same failure, and so are users.812.tmp and orders.812.tmp.
+  - A name that looks chosen is kept. About 1 in 100 names from a template such as /tmp/dumpXXXXXX.sql or /srv/tmp/dumpXXXXXX look so by chance, and are printed as a changed failure.
+- **Is the number after "process" a process number?** It's taken for one unless the line shows otherwise: "process" is in a path, follows a word such as "to" or "cannot", or ends a phrase with a colon, or the number starts a longer word or is followed by a plural. So "batch process 17 failed" and "batch process 18 failed" are the same failure, and "stuck process: 812" is new with each number.
+- **A silenced run that finds a notice left by an interrupted run** prints that notice. Rule 2 wins over rule 7.
 - **A disk that ignores modes,** such as FAT, may open every file to other users. Silence needs a history, and a history there can't be private. Privacy wins: none is saved, so every failure is printed, with a warning.
 - **Counts in a damaged history** can't be trusted, so they're given up. The report says so.
 

@@ -54,11 +54,28 @@ Proved about the rules, in src/history.stet:
 - A failure is treated as new exactly if no open incident has its fingerprint. A known one is silenced exactly while the last reminder, or else the first failure, is less than an interval away.
 - Each silenced failure adds one to the counts. No count is lost or doubled as it moves into a reminder or a recovery notice, and either of those takes all the counts.
 
-Proved about the order of saving and printing, in src/notifier.stet:
-- Unless printing itself fails, a failure goes to the function that prints it in full, or else the rules silenced it and the history was saved. A history that was found damaged silences nothing.
-- A new problem isn't saved until it has been printed.
-- The step that delivers a notice saves it first, and doesn't drop it from the history until it has been printed. A notice that an earlier run left is printed when the history is loaded.
+Proved about saving and printing, in src/notifier.stet, unless printing itself fails:
+- A failure is printed, or else its fingerprint was open in the history that was loaded, the rules silenced it, and that history was saved with one more count. A history that was found damaged, or that couldn't be locked, read or saved, silences nothing.
+- If the history can be used, a failure prints any reminder that's due, with all the counts. A notice that an earlier run left is printed when the history is loaded.
+- If the history can be used, a success after a failure prints a recovery notice with that outage's counts, and leaves nothing open. A success prints a warning exactly if the history is damaged or can't be used.
 
-Only tested: masking and fingerprints, the text of reports and the numbers in it, detecting damage, reading back a saved history, which folders are refused, the modes of files, that standard error stays empty, running the job, and how the proved steps add up over many runs. Those tests include a model of the spec, overlapping runs, and simulated kills, power cuts and disk faults. A checksum is checked on every load.
+Proved there even for a run that's cut off:
+- A new problem isn't saved until it has been printed.
+- The step that delivers a notice saves it first, and doesn't drop it from the history until it has been printed. No save by a success drops an outage without its recovery notice.
+- Nothing in a history can make recording or reporting a run panic.
+
+Proved about the whole command, in src/main.stet:
+- With a valid command line, the job is run once, before the history is opened.
+- Every failure is printed, or silenced and saved, or else hush says on standard error that it couldn't print. It's judged by its own ending, with the `--lines` and `--remind` that were given. Every success goes to the notifier if there's a folder for histories, and no failure is taken for one.
+- The exit code is the job's, whatever happens to the history. The one exception is the 125 above.
+- hush writes to standard output only for `--help`, a failure that isn't silenced, a recovery, trouble with the history, or a notice that an interrupted run left. It writes to standard error only for a wrong command line, or a report that it couldn't print. So a silenced run, or a success with nothing to report, writes to neither.
+
+Where the proofs stop:
+- "Printed" means that the failure or notice went to src/report.stet. That's proved to write something, to hide no failed write, and to go through both of the job's streams. The text, the numbers in it and the bytes of the job's output are only tested.
+- "Saved" means that it went to src/store.stet. That's proved to write that history as a private file, once the disk has passed a check that it keeps modes, or to remove the file if there's nothing to remember. That check, the real modes, which folders are refused, which file a job gets, reading a history back and detecting damage are only tested. A checksum is checked on every load.
+- They take a fingerprint as given. Masking is only tested, on examples and on generated numbers, names and dates in a fixed set of messages. It's a guess from the words on a line, and NOTES.md says where it's known to guess wrong.
+- Running the job and capturing its output are only tested, and so is the absence of panics there and in the masks. Running out of memory isn't covered.
+- The runtime's own remarks on standard error are outside them, so scripts test the built program for those. That the library's lock says nothing during a limited wait is only tested too.
+- Each is about one run. How runs add up is tested against a model of the spec, with overlapping runs, and with simulated kills, power cuts and disk faults.
 
 A job that printed 2 GB was reported in 4 s, with 14 MB of memory.
