@@ -50,7 +50,7 @@ claim before io.write_stdout(_) {
 }
 
 // Standard error is only for a wrong command line, and for a report that couldn't be printed.
-claim before cli.report(_) { job.run never called }
+claim before cli.report(_) { cli.read<Options> failed _ and job.run never called }
 claim before log_lost_report(_) { notifier.has_printing_failed() }
 
 // There's no other way to either stream.

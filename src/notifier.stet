@@ -187,7 +187,7 @@ fn resume(edit report: Report, store: Store) -> History {
     return History.new()
   }
 
-  for notice in history.take_unsent() { report.print_notice(notice, is_late: true) }
+  print_notices(edit report, history.take_unsent(), is_late: true)
   history
 }
 
@@ -214,6 +214,16 @@ fn save_and_print_notices(edit report: Report, store: Store, take history: Histo
 
   store.save(history)
   if history.unsent.is_empty() { return }
-  for notice in history.take_unsent() { report.print_notice(notice, is_late: false) }
+  print_notices(edit report, history.take_unsent(), is_late: false)
   store.save(history)
+}
+
+fn print_notices(edit report: Report, notices: [Notice], is_late: Bool) {
+  claim if succeeds {
+    every notice in notices {
+      any Report.print_notice(_, printed, _) returned _ { printed == notice }
+    }
+  }
+
+  for notice in notices { report.print_notice(notice, is_late) }
 }
