@@ -157,6 +157,13 @@ test "a name in $TMPDIR is temporary, and the same name elsewhere isn't" {
   })
 }
 
+test "a failure of another host is printed, though its name and port look like a time" {
+  with_tool(() => {
+    expect run_backup(1, "dial tcp web01:22: connection refused").starts_with("NEW FAILURE")
+    expect run_backup(1, "dial tcp web02:22: connection refused").starts_with("CHANGED FAILURE")
+  })
+}
+
 test "with nowhere to keep a history, every failure is printed" {
   with_tool(() => {
     for _ in 0..2 {
