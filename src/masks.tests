@@ -66,6 +66,39 @@ test "any moment is masked, as the library writes it" (seconds: u32) {
   expect masked("{time.format(moment)} x {time.format_http(moment)}") == "<date> x <date>"
 }
 
+// In these, @ is the number at the end of a name, and # is another small number.
+const lines_with_numbered_name: List<Text> = [
+  "dial tcp web@:#: refused",
+  "mail-@:# is down",
+  "ns_@:# is down",
+  "ip-10-0-0-@:# is down",
+  "2a@:#::1 is down",
+  "db@ May be down",
+  "\u{1b}[1mweb@:#\u{1b}[0m",
+]
+
+test "any number that ends a name is kept, whatever follows it" (a: u8, b: u8) {
+  for template in lines_with_numbered_name {
+    line = template.replace("@", (a % 32).zero_pad(2)).replace("#", (b % 64).zero_pad(2))
+    expect masked(line) == line
+  }
+}
+
+test "a date takes no number from the words before it" (number: u8, seconds: u32) {
+  moment = Moment.from_seconds(Int(seconds) % 4_102_444_800)
+  day = 1 + seconds % 28
+  for date in [time.format(moment), "Jan {day} 06:06:11", "May {day}, 2027", "{day} Jan 06:06"] {
+    for lead in ["disk{number % 40}", "error {number % 40}"] {
+      expect masked("{lead} {date} x") == "{lead} <date> x"
+    }
+  }
+}
+
+test "a time is masked after a color code, and after a name if it has seconds" {
+  line = each("\u{1b}[1;32m06:06 x", "\u{1b}[K6:06:11 x", "log-06:06:11 x", `a\n06:06:11 x`)
+  expect masked(line).ends_with("<time> x")
+}
+
 test "a process number is masked where the line says that it is one" {
   line = each(
     "sshd[@]: no",
