@@ -40,6 +40,7 @@ const letters = ascii_set_where(c => c is 'a'..='z' | 'A'..='Z')
 
 // Finds a date, with the weekday before it and the time after it if it has them.
 pub fn date_end(line: [u8], at: Size) -> Size? {
+  if is_stray_number_before_month(line, at) { return none }
   end = try first_shape_end(line, skip_shape(line, at, weekday_shapes), date_shapes)
   if first_shape_end(line, end, date_time_separators) is some(start)
       and time_end(line, start) is some(after_time) {
@@ -51,6 +52,15 @@ pub fn date_end(line: [u8], at: Size) -> Size? {
   skip_shape(line, end, file_name_time_shapes)
 }
 
+// Whether the number at `at` only looks like a day, as in "db01 May be down" and "error 12 Jan 6".
+fn is_stray_number_before_month(line: [u8], at: Size) -> Bool {
+  end = shape_end(line, at, "d N") else return false
+  has_own_day = shape_end(line, end, " ") is some(next)
+    and shape_end(line, next, "d") is not none
+    and time_end(line, next) is none
+  has_own_day or ends_in_word(line[..at])
+}
+
 // Finds a time of day that stands without a date.
 pub fn lone_time_end(line: [u8], at: Size) -> Size? {
   end = try time_end(line, at)
@@ -58,7 +68,20 @@ pub fn lone_time_end(line: [u8], at: Size) -> Size? {
   // These look like times: main.c:12:34, 10.0.0.12:22 and the start of 00:11:22:33:44:55.
   follows_other_fields = line.get(at - 1) is some(':' | '.')
   has_more_fields = line.get(end) == ':' and line.get(end + 3) == ':'
-  if follows_other_fields or has_more_fields { none } else { end }
+  if follows_other_fields or has_more_fields { return none }
+
+  // So does a host with its port, as in web01:22 and mail-01:25, but that has no third field.
+  name = line[..at].strip_suffix("-") else line[..at].strip_suffix("_") else line[..at]
+  if ends_in_word(name) and shape_end(line, at, "H:m:m") is none { none } else { end }
+}
+
+// Whether text ends in a digit or a letter, other than the one that closes a terminal's color code.
+fn ends_in_word(text: [u8]) -> Bool {
+  last = text.last() else return false
+  if not last.is_letter() { return last.is_digit() }
+  var start = text.size - 1
+  while start > 0 and text[start - 1] is '0'..='9' | ';' { start -= 1 }
+  not text[..start].ends_with("\u{1b}[")
 }
 
 // Finds a Unix time, in seconds or milliseconds. Only one within a week of `now` counts, since any
