@@ -164,6 +164,13 @@ test "a failure of another host is printed, though its name and port look like a
   })
 }
 
+test "a failure with another code is printed, though the code is in brackets" {
+  with_tool(() => {
+    expect run_backup(1, "request failed [500]: see the log").starts_with("NEW FAILURE")
+    expect run_backup(1, "request failed [401]: see the log").starts_with("CHANGED FAILURE")
+  })
+}
+
 test "with nowhere to keep a history, every failure is printed" {
   with_tool(() => {
     for _ in 0..2 {
