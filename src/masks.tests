@@ -190,6 +190,20 @@ test "any count, code or name is kept, even beside a word such as process" (numb
   }
 }
 
+test "a number in brackets is a process's only after a program's name or a time" (
+  word: Word,
+  number: Pid,
+) {
+  brackets = "[{100 + number}]: no"
+  for lead in ["", "{spelled(word)} ", "HTTP", "(", "{spelled(word)}: ", "[ERROR]", "try 2 "] {
+    expect masked_by_words(lead + brackets) == lead + brackets
+  }
+
+  for lead in ["{spelled(word)}.sh", "(cron)", "06:06:11 ", "2027-01-06 06:06:11 UTC "] {
+    expect masked_by_words(lead + brackets).ends_with("[<pid>]: no")
+  }
+}
+
 test "a temporary name is masked, and the rest of its path is kept" {
   (folder, name) = each(
     ("/tmp/", "backup.x7GqLw"),
