@@ -13,11 +13,12 @@ pub data Context {
 data Match { end: Size, mask: Str }
 
 pub fn mask(line: [u8], context: Context) -> List<u8> {
-  var masked = List<u8>(), at: Size = 0
+  var masked = List<u8>(), at: Size = 0, time_end: Size? = none
   while at < line.size {
-    if match_at(line, at, context) is some(found) {
+    if match_at(line, at, context, time_end) is some(found) {
       masked.extend(found.mask)
       at = found.end
+      if found.mask is "<date>" | "<time>" { time_end = at }
     } else if line[at] == ' ' {
       // Numbers are often padded, so the width of a gap can depend on what was masked.
       masked.push(' ')
@@ -31,7 +32,7 @@ pub fn mask(line: [u8], context: Context) -> List<u8> {
   masked
 }
 
-fn match_at(line: [u8], at: Size, context: Context) -> Match? {
+fn match_at(line: [u8], at: Size, context: Context, last_time_end: Size?) -> Match? {
   if dates.is_inside_run(line, at) { return none }
   if temp_names.temp_name_end(line, at, context.temp_folder) is some(end) {
     return Match { end, mask: "<temp>" }
@@ -44,5 +45,5 @@ fn match_at(line: [u8], at: Size, context: Context) -> Match? {
     else dates.elapsed_time_end(line, at)
   if time_end is some(end) { return Match { end, mask: "<time>" } }
 
-  Match { end: try pids.pid_end(line, at, context.job_pid), mask: "<pid>" }
+  Match { end: try pids.pid_end(line, at, context.job_pid, last_time_end), mask: "<pid>" }
 }

@@ -10,7 +10,7 @@ const labels: List<Text> = ["pid", "ppid", "pgid", "tid", "process id", "/proc"]
 const label_separators = ascii_set(" :=#(\"'/")
 
 // As in "SQLSTATE[23000]:", which looks like a syslog tag.
-const code_labels: List<Text> = ["code", "errno", "error", "sqlstate", "status"]
+const code_labels: List<Text> = ["code", "errno", "error", "http", "sqlstate", "status"]
 
 // These make a verb of "process", as in "cannot process 17". The t is the end of "can't".
 const verb_markers: List<Text> = [
@@ -43,8 +43,9 @@ const signal_messages: List<Text> = [
   "Terminated",
 ]
 
-// Returns the end of the process number that starts at `at`, if there is one.
-pub fn pid_end(line: [u8], at: Size, job_pid: Int?) -> Size? {
+// Returns the end of the process number that starts at `at`, if there is one. `time_end` is where
+// the last date or time before it ends.
+pub fn pid_end(line: [u8], at: Size, job_pid: Int?, time_end: Size?) -> Size? {
   end = line.skip(at, digits)
   if end == at { return none }
 
@@ -52,19 +53,22 @@ pub fn pid_end(line: [u8], at: Size, job_pid: Int?) -> Size? {
   number = line[at..end]
   after = line[end..]
   is_pid = has_label(before, label_separators, labels)
-    or is_syslog_tag(before, number, after)
+    or is_log_tag(before, number, after, time_end)
     or follows_process_word(before, after)
     or is_signal_report(before, after)
     or (job_pid is some(pid) and number.to_int() == pid)
   if is_pid { end } else { none }
 }
 
-// As in "sshd[812]:". A shorter number is likelier to be an index, as in "make[1]:".
-fn is_syslog_tag(before: [u8], number: [u8], after: [u8]) -> Bool {
-  before.ends_with("[")
-    and number.size >= 3
-    and after.starts_with("]:")
-    and not has_label(before, ascii_set(" ["), code_labels)
+// As in "sshd[812]:" and "06:06:11 [812]:", but not "failed [500]:". A shorter number is likelier
+// to be an index, as in "make[1]:".
+fn is_log_tag(before: [u8], number: [u8], after: [u8], time_end: Size?) -> Bool {
+  lead = before.strip_suffix("[") else return false
+  if number.size < 3 or not after.starts_with("]:") { return false }
+  follows_program = lead.last() is some(byte)
+    and (word_bytes.has(byte) or byte == ')')
+    and not has_label(lead, " ", code_labels)
+  follows_program or time_end == lead.trim_end().size
 }
 
 // As in "line 3: 812 Killed", but not "errno 32 Broken pipe" or "HTTP 409 Aborted".
@@ -72,7 +76,6 @@ fn is_signal_report(before: [u8], after: [u8]) -> Bool {
   after.starts_with(" ")
     and signal_messages.any(text => after[1..].starts_with(text))
     and not has_label(before, label_separators, code_labels)
-    and not has_label(before, " ", ["http"])
 }
 
 // As in "process 812 died" and "kill: (812)". Both are everyday words too, so this has to rule out
