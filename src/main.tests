@@ -171,6 +171,14 @@ test "a failure with another code is printed, though the code is in brackets" {
   })
 }
 
+test "npm's failure is silenced, though its log has a new name each time" {
+  with_tool(() => {
+    message = "npm error A complete log is in: /home/ann/.npm/_logs/2027-01-06T@Z-debug-0.log"
+    expect run_backup(1, message.replace("@", "06_00_00_123")) != ""
+    expect run_backup(1, message.replace("@", "06_05_01_907")) == ""
+  })
+}
+
 test "with nowhere to keep a history, every failure is printed" {
   with_tool(() => {
     for _ in 0..2 {
