@@ -66,6 +66,82 @@ test "any moment is masked, as the library writes it" (seconds: u32) {
   expect masked("{time.format(moment)} x {time.format_http(moment)}") == "<date> x <date>"
 }
 
+// Writes a moment as strftime would. As in Go, %3 is the hour with no padding, and %o ends "6th".
+fn formatted(moment: Moment, format: Str) -> Text {
+  [_, day, month, year, clock, _] =
+    time.format_http(moment).words().list().map(word => "{word}") else panic("that's an HTTP date")
+  hour = clock[..2].to_int() else panic("it starts with the hour")
+  month_number = copy time.format(moment)[5..7]
+  fields: List<(Text, Text)> = [
+    ("%Y", year),
+    ("%y", year[2..]),
+    ("%m", month_number),
+    ("%-m", month_number.trim_prefix("0")),
+    ("%b", month),
+    ("%^b", month.upper_ascii()),
+    ("%d", day),
+    ("%-d", day.trim_prefix("0")),
+    ("%o", ordinal_ending(day)),
+    ("%H", clock[..2]),
+    ("%3", "{(hour + 11) % 12 + 1}"),
+    ("%M", clock[3..5]),
+    ("%S", clock[6..]),
+    ("%L", (moment.ms() % 1000).zero_pad(3)),
+    ("%p", if hour < 12 { "AM" } else { "PM" }),
+  ]
+
+  var text = copy format
+  for (field, value) in fields { text = text.replace(field, value) }
+  text
+}
+
+table ordinal_ending(day: Str) -> Str {
+  "01" or "21" or "31" => "st"
+  "02" or "22"         => "nd"
+  "03" or "23"         => "rd"
+  else                 => "th"
+}
+
+type Millis = Int where 0 <= it < 4_102_444_800_000  // This is before the year 2100.
+
+test "any usual date is masked with any usual time of day" (ms: Millis) {
+  times = ["%H:%M", "%H:%M:%S", "%H:%M:%S.%L", "%3:%M %p", "%3:%M%p", "%3:%M:%S%p"]
+  dates = [
+    "%Y-%m-%d", "%Y-%-m-%-d", "%Y/%-m/%-d", "%Y-%b-%d", "%-m/%-d/%Y", "%d.%m.%Y", "%d-%b-%y",
+    "%d-%^b-%Y", "%b %-d, %Y", "%b %-d%o, %Y", "%-d%o %b %Y",
+  ]
+
+  for clock in times {
+    expect masked(formatted(Moment.from_ms(ms), "at {clock}: no")) == "at <time>: no"
+    for date in dates {
+      expect masked(formatted(Moment.from_ms(ms), "[{date} {clock}] no")) == "[<date>] no"
+    }
+  }
+}
+
+test "any usual timestamp in a file's name is masked whole" (ms: Millis) {
+  times = ["%H%M%S", "%H-%M-%S", "%H_%M_%S", "%H.%M.%S", "%Hh%Mm", "%H_%M_%S_%LZ", "%H%M%S.%LZ"]
+  var formats: List<Text> = ["%Y%m%d%H%M%S%L", "%Y-%m-%d %H-%M-%S"]
+  for date in ["%Y%m%d", "%Y-%m-%d", "%Y_%m_%d", "%Y.%m.%d", "%d-%m-%Y"] {
+    for separator in ["T", "_", "-", "."] {
+      for clock in times { formats.push(date + separator + clock) }
+    }
+  }
+
+  for format in formats {
+    expect masked(formatted(Moment.from_ms(ms), "/srv/db-{format}.log")) == "/srv/db-<date>.log"
+  }
+}
+
+test "a Unix time is masked in any unit" {
+  expect masked("dump-1799215570{each("", "123", "123456", "123456789")}.sql") == "dump-<time>.sql"
+}
+
+test "a number or an address after a date isn't taken for its time" {
+  rest = each(" 120000 rows", " 10.10.10.10", ".0001", "_01_02.csv", " 06:06:11:404: no")
+  expect masked("2027-01-06{rest}").ends_with(rest.replace(" 06:06:11", ""))
+}
+
 // In these, @ is the number at the end of a name, and # is another small number.
 const lines_with_numbered_name: List<Text> = [
   "dial tcp web@:#: refused",
