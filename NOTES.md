@@ -5,6 +5,7 @@
 - **"Exactly one" notice, when the wrapper is killed.** Printing and saving can't be one step. A notice with counts is saved before it's printed, so it's never lost. If a run is cut off around the printing, the next run prints that same notice and says that it may be a repeat.
 - **Are elapsed times "dates"?** They're masked too, after "after", "took" or "in". Otherwise every `curl` failure would be new.
 - **Is 01:22 a time?** Not at the end of a name, as in web01:22 or backup-06:06, unless it has seconds, and not after a colon or a dot, as in main.c:12:34 or time:06:06:11. Anywhere else it is, so "line 12:34" and "line 13:35" are the same failure.
+- **Which other numbers are dates?** One that could as well be a version, a port or a count is kept: 6.1.2027, 1/6/27, 6:06 without AM, and the last part of "20270106 060611" and 06:06:11:123. One that has a date's usual form is masked, even in "order 20120304", part-2027-01-06-0001 and "06:06:11,404".
 - **Which names are temporary?** One line can't always tell, so rules 1 and 5 pull against each other.
   - A name that counts as temporary is masked whole. So /tmp/users and /tmp/orders, which have no extension, are the same failure, and so are users.812.tmp and orders.812.tmp.
   - A name that looks chosen is kept. About 1 in 100 names from a template such as /tmp/dumpXXXXXX.sql or /srv/tmp/dumpXXXXXX look so by chance, and are printed as a changed failure.

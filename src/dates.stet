@@ -4,28 +4,34 @@
 // In a shape, a space stands for a run of spaces, and these letters stand for a field:
 //
 //   Y  a year, 1900 to 2099     y  any two digits
-//   M  a month, 01 to 12        N  a month's name
+//   M  a month, 01 to 12        n  a month, with one digit or two
+//   N  a month's name           C  a month's name, which may be in capitals
 //   D  a day, 01 to 31          d  a day, with one digit or two
+//   W  a weekday's name         o  a day, which may end as 1st and 6th do
 //   H  an hour, 00 to 23        h  an hour, with one digit or two
-//   m  minutes or seconds       #  a run of digits
-//   W  a weekday's name         z  a time zone's name
-//   p  AM or PM
+//   m  minutes or seconds       f  milliseconds, 000 to 999
+//   p  AM or PM                 u  a unit: h, m or s
+//   z  a time zone's name       #  a run of digits
 //
 // The first shape of a list that fits is used, so longer ones come first.
 const weekday_shapes: List<Text> = ["W, ", "W "]
 
 const date_shapes: List<Text> = [
-  "Y-M-D", "Y/M/D", "Y.M.D", "Y_M_D", "YMDHmm", "YMDHm", "YMD",
+  "Y-n-d", "Y/n/d", "Y.M.D", "Y_M_D", "YMDHmmf", "YMDHmm", "YMDHm", "YMD",
   "d/d/Y", "d-d-Y", "D.M.Y", "D/D/y",
-  "d N Y", "d/N/Y", "d-N-Y", "N d, Y", "N d Y", "N d", "d N",
+  "o N Y", "d/N/Y", "d-C-Y", "D-C-y", "Y-C-D", "N o, Y", "N o Y", "N o", "o N",
 ]
 
-const time_shapes: List<Text> = ["h:m:m.#", "h:m:m,#", "h:m:m", "H:m"]
+const time_shapes: List<Text> = ["h:m:m.#", "h:m:m,#", "h:m:m", "h:m p", "h:mp", "H:m"]
 const date_time_separators: List<Text> = ["T", " at ", ", ", " ", "_", "-", ":"]
 
-const file_name_time_shapes: List<Text> = [
-  "THmm", "_Hmm", "-Hmm", "TH-m-m", "_H-m-m", "-H-m-m", "THm", "_Hm", "-Hm", "_H-m", "-H-m",
-]
+// A time in a file's name has no colons, so it only counts after a date and one of these.
+const file_name_separators: List<Text> = ["T", "_", "-", "."]
+const file_name_time_shapes: List<Text> = ["Hmm", "H-m-m", "H_m_m", "H.m.m", "Humumu", "Humu"]
+const file_name_fraction_shapes: List<Text> = [".#Z", "_#Z", "-#Z"]
+
+// These could be other numbers, so they count after fewer separators.
+const doubtful_time_shapes: List<Text> = [" H-m-m", "THm", "_Hm", "-Hm", "_H-m", "-H-m"]
 
 const zone_shapes: List<Text> = ["Z", " z", "+H:m", "-H:m", "+Hm", "-Hm", " +Hm", " -Hm"]
 
@@ -49,14 +55,21 @@ pub fn date_end(line: [u8], at: Size) -> Size? {
     return shape_end(line, after_time, " Y") else after_time
   }
 
-  skip_shape(line, end, file_name_time_shapes)
+  file_name_time_end(line, end) else skip_shape(line, end, doubtful_time_shapes)
+}
+
+// Finds the time that follows a date in a file's name, as in npm's 2027-01-06T06_06_11_123Z.
+fn file_name_time_end(line: [u8], at: Size) -> Size? {
+  start = try first_shape_end(line, at, file_name_separators)
+  end = try first_shape_end(line, start, file_name_time_shapes)
+  skip_shape(line, end, file_name_fraction_shapes)
 }
 
 // Whether the number at `at` only looks like a day, as in "db01 May be down" and "error 12 Jan 6".
 fn is_stray_number_before_month(line: [u8], at: Size) -> Bool {
-  end = shape_end(line, at, "d N") else return false
+  end = shape_end(line, at, "o N") else return false
   has_own_day = shape_end(line, end, " ") is some(next)
-    and shape_end(line, next, "d") is not none
+    and shape_end(line, next, "o") is not none
     and time_end(line, next) is none
   has_own_day or ends_in_word(line[..at])
 }
@@ -84,11 +97,11 @@ fn ends_in_word(text: [u8]) -> Bool {
   not text[..start].ends_with("\u{1b}[")
 }
 
-// Finds a Unix time, in seconds or milliseconds. Only one within a week of `now` counts, since any
-// other number of that length is likelier to be a size or an id.
+// Finds a Unix time, in seconds or a smaller unit. Only one within a week of `now` counts, since
+// any other number of that length is likelier to be a size or an id.
 pub fn unix_time_end(line: [u8], at: Size, now: Moment) -> Size? {
   end = line.skip(at, digits)
-  if end - at is not 10 | 13 { return none }
+  if end - at is not 10 | 13 | 16 | 19 { return none }
   seconds = try line[at..at + 10].to_int()
   if (Duration.from_seconds(seconds) - (now - Moment.epoch())).abs() > 7 * 24h { return none }
   shape_end(line, end, ".#") else end
@@ -107,7 +120,7 @@ pub fn elapsed_time_end(line: [u8], at: Size) -> Size? {
 
 fn time_end(line: [u8], at: Size) -> Size? {
   end = try first_shape_end(line, at, time_shapes)
-  skip_shape(line, shape_end(line, end, " p") else end, zone_shapes)
+  skip_shape(line, skip_shape(line, end, [" p", "p"]), zone_shapes)
 }
 
 fn skip_shape(line: [u8], at: Size, shapes: [Text]) -> Size {
@@ -140,19 +153,28 @@ fn field_end(line: [u8], at: Size, field: u8) -> Size? {
     'Y' => number_end(line, at, 4, 1900, 2099)
     'y' => number_end(line, at, 2, 0, 99)
     'M' => number_end(line, at, 2, 1, 12)
+    'n' => number_end(line, at, 2, 1, 12) else number_end(line, at, 1, 1, 9)
     'D' => number_end(line, at, 2, 1, 31)
-    'd' => number_end(line, at, 2, 1, 31) else number_end(line, at, 1, 1, 9)
+    'd' => day_end(line, at)
+    'o' => day_end(line, at).map(end => name_end(line, end, "st nd rd th") else end)
     'H' => number_end(line, at, 2, 0, 23)
     'h' => number_end(line, at, 2, 0, 23) else number_end(line, at, 1, 0, 9)
     'm' => number_end(line, at, 2, 0, 60)
+    'f' => number_end(line, at, 3, 0, 999)
     'N' => name_end(line, at, months)
+    'C' => name_end(line, at, months) else name_end(line, at, months.upper_ascii())
     'W' => name_end(line, at, weekdays)
     'z' => name_end(line, at, zones)
     'p' => name_end(line, at, "AM PM am pm")
+    'u' => name_end(line, at, "h m s")
     '#' => run_end(line, at, digits)
     ' ' => run_end(line, at, " ")
     else => if line.get(at) == field { at + 1 } else { none }
   }
+}
+
+fn day_end(line: [u8], at: Size) -> Size? {
+  number_end(line, at, 2, 1, 31) else number_end(line, at, 1, 1, 9)
 }
 
 fn number_end(line: [u8], at: Size, width: Size, low: Int, high: Int) -> Size? {
