@@ -179,6 +179,18 @@ test "npm's failure is silenced, though its log has a new name each time" {
   })
 }
 
+test "a failure is silenced though sed, rsync or mktemp made another temporary name" {
+  with_tool(() => {
+    message = each(
+      "sed: couldn't open temporary file /etc/sed@: Read-only file system",
+      `rsync: [receiver] mkstemp "/backup/.users.csv.@" failed: Permission denied (13)`,
+      "cannot parse /scratch//job.@",
+    )
+    expect run_backup(1, message.replace("@", "yvLMRD"), "TMPDIR=/scratch/") != ""
+    expect run_backup(1, message.replace("@", "rv4vmv"), "TMPDIR=/scratch/") == ""
+  })
+}
+
 test "with nowhere to keep a history, every failure is printed" {
   with_tool(() => {
     for _ in 0..2 {
