@@ -385,6 +385,44 @@ test "a random name that could pass for a chosen one seldom does" {
   expect count_unmasked(folder, template) <= 15  // The odds are 8 in 1,000.
 }
 
+test "a name is judged alike however its folder is spelled" (word: Word, number: u32) {
+  for folder in ["/tmp", "/var/tmp", "/scratch", "/srv/app/tmp", "/srv"] {
+    for name in [spelled(word), "{spelled(word)}.csv", "{spelled(word)}.xQ{number.hex(8)}"] {
+      plain = masked("{folder}/{name}")
+      for slashes in ["//", "///", "/./"] {
+        expect masked("{folder}{slashes}{name}") == plain.replace("{folder}/", folder + slashes)
+      }
+    }
+  }
+}
+
+test "a copy that's made beside a file loses only its random part" (word: Word, number: u16) {
+  random_part = "xQ{number.hex(4)}"
+  for path in ["/etc/sed@", "./sed@", "/backup/.{spelled(word)}.csv.@", ".{spelled(word)}.@"] {
+    expect masked("'{path.replace("@", random_part)}': no") == "'{path.replace("@", "<temp>")}': no"
+  }
+}
+
+test "a chosen name that resembles such a copy is kept" {
+  line = each(
+    "/srv/.env.backup",
+    "/srv/.env.prod01",
+    "/srv/.log.000123",
+    "/srv/sediment1",
+    "/srv/used4Gq7xP",
+    "at Users.getAll",
+    "fetch().users.getAll",
+  )
+  expect masked(line) == line
+}
+
+test "the random part of such a copy seldom passes for a chosen one" {
+  run_as_written()
+
+  // The odds are 14.
+  expect count_unmasked(each("/etc/sed", "/backup/.users.csv."), "XXXXXX") <= 25
+}
+
 test "any bytes can be masked, and a line with nothing to mask is left alone" (line: List<u8>) {
   result = mask(line, example)
   may_have_temp_name = line.contains("tmp") or line.contains("/")
