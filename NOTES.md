@@ -8,7 +8,8 @@
 - **Which other numbers are dates?** One that could as well be a version, a port or a count is kept: 6.1.2027, 1/6/27, 6:06 without AM, and the last part of "20270106 060611" and 06:06:11:123. One that has a date's usual form is masked, even in "order 20120304", part-2027-01-06-0001 and "06:06:11,404".
 - **Which names are temporary?** One line can't always tell, so rules 1 and 5 pull against each other.
   - A name that counts as temporary is masked whole. So /tmp/users and /tmp/orders, which have no extension, are the same failure, and so are users.812.tmp and orders.812.tmp.
-  - A name that looks chosen is kept. About 1 in 100 names from a template such as /tmp/dumpXXXXXX.sql or /srv/tmp/dumpXXXXXX look so by chance, and are printed as a changed failure.
+  - A name that looks chosen is kept. About 1 in 100 names from a template such as /tmp/dumpXXXXXX.sql or /srv/tmp/dumpXXXXXX look so by chance, and are printed as a changed failure. So do as many of sed's and rsync's copies.
+  - Any other random name outside those folders, or further down in them, is kept. So /tmp/app/job.Gq7xPb is new on every run.
 - **Is the number after "process" a process number?** It's taken for one unless the line shows otherwise: "process" is in a path, follows a word such as "to" or "cannot", or ends a phrase with a colon, or the number starts a longer word or is followed by a plural. So "batch process 17 failed" and "batch process 18 failed" are the same failure, and "stuck process: 812" is new with each number.
 - **Is a number in brackets a process number?** Only with three digits or more and a colon after it, and straight after a name or a time. So "rows[812]: bad" and "rows[813]: bad" are the same failure, as are "06:06:11 [500]: no" and "06:06:11 [401]: no". "backup [812]: no" and PostgreSQL's "06:06:11 UTC [812] ERROR" are new with each number.
 - **A silenced run that finds a notice left by an interrupted run** prints that notice. Rule 2 wins over rule 7.

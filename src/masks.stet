@@ -33,6 +33,7 @@ pub fn mask(line: [u8], context: Context) -> List<u8> {
 }
 
 fn match_at(line: [u8], at: Size, context: Context, last_time_end: Size?) -> Match? {
+  if temp_names.random_suffix_end(line, at) is some(end) { return Match { end, mask: "<temp>" } }
   if dates.is_inside_run(line, at) { return none }
   if temp_names.temp_name_end(line, at, context.temp_folder) is some(end) {
     return Match { end, mask: "<temp>" }

@@ -419,8 +419,8 @@ test "a chosen name that resembles such a copy is kept" {
 test "the random part of such a copy seldom passes for a chosen one" {
   run_as_written()
 
-  // The odds are 14.
-  expect count_unmasked(each("/etc/sed", "/backup/.users.csv."), "XXXXXX") <= 25
+  // The odds are 8 in 1,000.
+  expect count_unmasked(each("/etc/sed", "/backup/.users.csv."), "XXXXXX") <= 20
 }
 
 test "any bytes can be masked, and a line with nothing to mask is left alone" (line: List<u8>) {

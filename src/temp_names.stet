@@ -10,6 +10,9 @@ const long_extensions: List<Text> = [
   "sha256", "socket", "sqlite", "sqlite3",
 ]
 
+// mkstemp fills in this many letters and digits.
+const random_suffix_bytes = 6
+
 const digits = ascii_set("0123456789")
 const name_bytes = ascii_set_where(c => c is 'a'..='z' | 'A'..='Z' | '0'..='9' | '_' | '-' | '.')
 const random_bytes = ascii_set_where(c => c is 'a'..='z' | 'A'..='Z' | '0'..='9' | '_')
@@ -37,6 +40,33 @@ pub fn temp_name_end(line: [u8], at: Size, temp_folder: Str?) -> Size? {
   if is_temporary and end > at { end } else { none }
 }
 
+// Returns the end of the random part that starts at `at`, in a copy that's written beside a file:
+// sed's "sedGq7xPb" or rsync's ".users.csv.Gq7xPb". The rest of the name says which file that is.
+pub fn random_suffix_end(line: [u8], at: Size) -> Size? {
+  before = line[..at]
+  is_seds = before.ends_with("/sed")
+  if not is_seds and not before.ends_with(".") { return none }
+  end = at + random_suffix_bytes
+  part = try line.slice(at, end)
+  if line.get(end) is some(next) and name_bytes.has(next) { return none }
+  if is_random_suffix(part) and (is_seds or ends_in_hidden_name(before)) { end } else { none }
+}
+
+// A suffix that a person chose is a number, or a word in lower case.
+fn is_random_suffix(part: [u8]) -> Bool {
+  part.all(byte => byte.is_letter() or byte.is_digit())
+    and part.any(byte => byte.is_letter())
+    and (part.first() is some('A'..='Z') or not is_words(part))
+}
+
+// Whether text ends in a name such as ".users.csv.", at the start of a path or after a slash.
+fn ends_in_hidden_name(text: [u8]) -> Bool {
+  var start = text.size
+  while start > 0 and name_bytes.has(text[start - 1]) { start -= 1 }
+  starts_name = text.get(start - 1) is none | some('/' | '"' | '\'' | ' ')
+  starts_name and text.size - start > 2 and text[start] == '.'
+}
+
 // Returns the name at `at` without its dates, which have their own mask, and where it ends.
 fn read_name(line: [u8], at: Size) -> (List<u8>, Size) {
   var name = List<u8>(), end = at
@@ -56,7 +86,8 @@ fn read_name(line: [u8], at: Size) -> (List<u8>, Size) {
 }
 
 fn folder_before(before: [u8], temp_folder: Str?) -> Folder {
-  path = before.strip_suffix("/") else return :other
+  var path = before.strip_suffix("/") else return :other
+  while (path.strip_suffix("/") else path.strip_suffix("/.")) is some(shorter) { path = shorter }
   var leads = usual_folders.filter_map(usual => path.strip_suffix(usual))
   if temp_folder is some(own) and own != "" and path.strip_suffix(own) is some(lead) {
     leads.push(lead)
