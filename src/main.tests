@@ -191,6 +191,19 @@ test "a failure is silenced though sed, rsync or mktemp made another temporary n
   })
 }
 
+test "a script's failure is silenced though Node warned with another process number" {
+  with_tool(() => {
+    expect run_backup(1, "(node:8390) Warning: old\nno route") != ""
+    expect run_backup(1, "(node:8402) Warning: old\nno route") == ""
+  })
+}
+
+test "a failure is silenced though its columns are padded with another number of tabs" {
+  with_tool(() => {
+    expect run_backup(1, "pid 812\t\tstuck") != "" and run_backup(1, "pid 90210\tstuck") == ""
+  })
+}
+
 test "with nowhere to keep a history, every failure is printed" {
   with_tool(() => {
     for _ in 0..2 {
