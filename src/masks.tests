@@ -225,6 +225,10 @@ const lines_with_pid: List<Text> = [
   "failed to kill @",
   "kill: @: no such process",
   "process id @",
+  "process_id=@",
+  `{"processId": @}`,
+  "(node:@) Warning: old",
+  "==@==ERROR: AddressSanitizer",
   "run.sh: line 3: @ Aborted (core dumped)",
 ]
 
@@ -256,6 +260,8 @@ const lines_with_other_number: List<Text> = [
   "failed to kill @ workers",
   "POST /jobs/kill @",
   "HTTP @ Aborted",
+  "no route to node:@",
+  "expected status==@==ok",
   "errno=@ Broken pipe",
 ]
 
@@ -277,6 +283,19 @@ test "a number in brackets is a process's only after a program's name or a time"
 
   for lead in ["{spelled(word)}.sh", "(cron)", "06:06:11 ", "2027-01-06 06:06:11 UTC "] {
     expect masked_by_words(lead + brackets).ends_with("[<pid>]: no")
+  }
+}
+
+table Blank | text: Str {
+  space     | " "
+  tab       | "\t"
+}
+
+test "any gap counts as one space" (first: Blank, rest: List<Blank>) {
+  gap = first.text + rest.map(blank => blank.text).join("")
+  for template in lines_with_pid[..] + lines_with_other_number + ["Jan 6 06:06:11 took 3 s"] {
+    line = template.replace("@", "812")
+    expect masked(line.replace(" ", gap)) == masked(line)
   }
 }
 
