@@ -11,7 +11,7 @@
   - A name that looks chosen is kept. About 1 in 100 names from a template such as /tmp/dumpXXXXXX.sql or /srv/tmp/dumpXXXXXX look so by chance, and are printed as a changed failure. So do as many of sed's and rsync's copies.
   - Any other random name outside those folders, or further down in them, is kept. So /tmp/app/job.Gq7xPb is new on every run.
 - **Is the number after "process" a process number?** It's taken for one unless the line shows otherwise: "process" is in a path, follows a word such as "to" or "cannot", or ends a phrase with a colon, or the number starts a longer word or is followed by a plural. So "batch process 17 failed" and "batch process 18 failed" are the same failure, and "stuck process: 812" is new with each number.
-- **Is a number in brackets a process number?** Only with three digits or more and a colon after it, and straight after a name or a time. So "rows[812]: bad" and "rows[813]: bad" are the same failure, as are "06:06:11 [500]: no" and "06:06:11 [401]: no". "backup [812]: no" and PostgreSQL's "06:06:11 UTC [812] ERROR" are new with each number.
+- **Is a number in brackets a process number?** Only with three digits or more and a colon after it, and straight after a name or a time. So "rows[812]: bad" and "rows[813]: bad" are the same failure, as are "06:06:11 [500]: no" and "06:06:11 [401]: no". "backup [812]: no" and PostgreSQL's "06:06:11 UTC [812] ERROR" are new with each number. So are the bare numbers in nginx's "812#812:", in Ruby's and glog's log lines, and in job.812.lock.
 - **A silenced run that finds a notice left by an interrupted run** prints that notice. Rule 2 wins over rule 7.
 - **A disk that ignores modes,** such as FAT, may open every file to other users. Silence needs a history, and a history there can't be private. Privacy wins: none is saved, so every failure is printed, with a warning.
 - **Counts in a damaged history** can't be trusted, so they're given up. The report says so.

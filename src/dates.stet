@@ -1,7 +1,7 @@
 // Finds dates and times in a line of a job's output. Each function takes a position in the line,
 // and returns where the thing that starts there ends, or none if there isn't one.
 
-// In a shape, a space stands for a run of spaces, and these letters stand for a field:
+// In a shape, these letters stand for a field:
 //
 //   Y  a year, 1900 to 2099     y  any two digits
 //   M  a month, 01 to 12        n  a month, with one digit or two
@@ -168,7 +168,6 @@ fn field_end(line: [u8], at: Size, field: u8) -> Size? {
     'p' => name_end(line, at, "AM PM am pm")
     'u' => name_end(line, at, "h m s")
     '#' => run_end(line, at, digits)
-    ' ' => run_end(line, at, " ")
     else => if line.get(at) == field { at + 1 } else { none }
   }
 }

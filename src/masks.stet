@@ -12,17 +12,14 @@ pub data Context {
 
 data Match { end: Size, mask: Str }
 
-pub fn mask(line: [u8], context: Context) -> List<u8> {
+pub fn mask(printed: [u8], context: Context) -> List<u8> {
+  line = with_narrow_gaps(printed)
   var masked = List<u8>(), at: Size = 0, time_end: Size? = none
   while at < line.size {
     if match_at(line, at, context, time_end) is some(found) {
       masked.extend(found.mask)
       at = found.end
       if found.mask is "<date>" | "<time>" { time_end = at }
-    } else if line[at] == ' ' {
-      // Numbers are often padded, so the width of a gap can depend on what was masked.
-      masked.push(' ')
-      at = line.skip(at, " ")
     } else {
       masked.push(line[at])
       at += 1
@@ -30,6 +27,21 @@ pub fn mask(line: [u8], context: Context) -> List<u8> {
   }
 
   masked
+}
+
+// Makes each run of spaces and tabs one space. Numbers are often padded, so the width of a gap can
+// depend on what's masked.
+fn with_narrow_gaps(line: [u8]) -> List<u8> {
+  var narrow = List<u8>()
+  for byte in line {
+    if byte is not ' ' | '\t' {
+      narrow.push(byte)
+    } else if narrow.last() != ' ' {
+      narrow.push(' ')
+    }
+  }
+
+  narrow
 }
 
 fn match_at(line: [u8], at: Size, context: Context, last_time_end: Size?) -> Match? {

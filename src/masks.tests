@@ -447,6 +447,6 @@ test "any bytes can be masked, and a line with nothing to mask is left alone" (l
   may_have_temp_name = line.contains("tmp") or line.contains("/")
   if not may_have_temp_name and not line.any(byte => byte.is_digit()) {
     expect result.words().list() == line.words().list()
-    if not line.contains("  ") { expect result == line }
+    if not line.contains("  ") and not line.has('\t') { expect result == line }
   }
 }

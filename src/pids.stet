@@ -6,7 +6,10 @@ const lower_letters = ascii_set_where(c => c is 'a'..='z')
 const word_bytes = ascii_set_where(c => c is 'a'..='z' | 'A'..='Z' | '0'..='9')
 
 // As in "pid 812", "PID=812" and "/proc/812".
-const labels: List<Text> = ["pid", "ppid", "pgid", "tid", "process id", "/proc"]
+const labels: List<Text> = [
+  "pid", "ppid", "pgid", "tid", "process id", "process_id", "processid", "/proc",
+]
+
 const label_separators = ascii_set(" :=#(\"'/")
 
 // As in "SQLSTATE[23000]:", which looks like a syslog tag.
@@ -56,6 +59,7 @@ pub fn pid_end(line: [u8], at: Size, job_pid: Int?, time_end: Size?) -> Size? {
     or is_log_tag(before, number, after, time_end)
     or follows_process_word(before, after)
     or is_signal_report(before, after)
+    or is_tool_prefix(before, after)
     or (job_pid is some(pid) and number.to_int() == pid)
   if is_pid { end } else { none }
 }
@@ -69,6 +73,12 @@ fn is_log_tag(before: [u8], number: [u8], after: [u8], time_end: Size?) -> Bool 
     and (word_bytes.has(byte) or byte == ')')
     and not has_label(lead, " ", code_labels)
   follows_program or time_end == lead.trim_end().size
+}
+
+// As in Node's "(node:812) Warning", and the "==812==" that starts a line of Valgrind's.
+fn is_tool_prefix(before: [u8], after: [u8]) -> Bool {
+  (before.ends_with("(node:") and after.starts_with(")"))
+    or (before == "==".bytes and after.starts_with("=="))
 }
 
 // As in "line 3: 812 Killed", but not "errno 32 Broken pipe" or "HTTP 409 Aborted".
