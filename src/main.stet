@@ -108,7 +108,7 @@ fn report_run(options: Options, run: Run) fails io.Error {
   context = masks.Context {
     now: Clock.now(),
     job_pid: run.pid,
-    temp_folder: Env.get("TMPDIR").map(name => copy name.trim_suffix("/")),
+    temp_folder: Env.get("TMPDIR").map(name => copy name.text()),
   }
 
   failure = ending.of_run(run, options.lines, context)

@@ -150,7 +150,7 @@ test "--lines sets how much of the output counts" {
 
 test "a name in $TMPDIR is temporary, and the same name elsewhere isn't" {
   with_tool(() => {
-    options = each("TMPDIR=/scratch", "TMPDIR=/scratch/")
+    options = each("TMPDIR=/scratch", "TMPDIR=/scratch/", "TMPDIR=/scratch//", "TMPDIR=/scratch/.")
     expect run_backup(1, "/scratch/x7Gq", options) != ""
     expect run_backup(1, "/scratch/Lw2p", options) == ""
     expect run_backup(1, "/scratch/Lw2p") != "" and run_backup(1, "/scratch/x7Gq") != ""

@@ -7,7 +7,7 @@ import ./temp_names
 pub data Context {
   now: Moment,
   job_pid: Int? = none,
-  temp_folder: Text? = none,  // $TMPDIR, without a slash at its end
+  temp_folder: Text? = none,  // $TMPDIR
 }
 
 data Match { end: Size, mask: Str }

@@ -86,12 +86,11 @@ fn read_name(line: [u8], at: Size) -> (List<u8>, Size) {
 }
 
 fn folder_before(before: [u8], temp_folder: Str?) -> Folder {
-  var path = before.strip_suffix("/") else return :other
-  while (path.strip_suffix("/") else path.strip_suffix("/.")) is some(shorter) { path = shorter }
+  if not before.ends_with("/") { return :other }
+  path = without_last_slashes(before)
   var leads = usual_folders.filter_map(usual => path.strip_suffix(usual))
-  if temp_folder is some(own) and own != "" and path.strip_suffix(own) is some(lead) {
-    leads.push(lead)
-  }
+  own = without_last_slashes(temp_folder else "")
+  if not own.is_empty() and path.strip_suffix(own) is some(lead) { leads.push(lead) }
 
   if leads.is_empty() {
     :other
@@ -100,6 +99,13 @@ fn folder_before(before: [u8], temp_folder: Str?) -> Folder {
   } else {
     :temporary
   }
+}
+
+// Shortens /tmp/, /tmp// and /tmp/./ to /tmp.
+fn without_last_slashes(folder: [u8]) -> [u8] {
+  var path = folder
+  while (path.strip_suffix("/") else path.strip_suffix("/.")) is some(shorter) { path = shorter }
+  path
 }
 
 fn ends_inside_path(text: [u8]) -> Bool {
