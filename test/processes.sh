@@ -42,6 +42,17 @@ hush_exits 124 --timeout 1s sh -c 'sleep 60 & echo $! > child; wait'
 expect_text 'timed out'
 expect_ended "$(cat child)"
 
+# It gives them time to clean up, even if the script ends at once and they write to a log.
+echo 'trap "sleep 1; touch cleaned; exit 1" TERM; sleep 60 & wait' > worker
+hush_exits 124 --timeout 1s sh -c 'sh worker > log 2>&1; true'
+[ -e cleaned ] || fail "the worker was killed as it cleaned up"
+
+# It spares the daemon of a job that ended in time.
+hush_exits 0 --timeout 1s sh -c 'sleep 60 & echo $! > daemon'
+state=$(cut -d' ' -f3 "/proc/$(cat daemon)/stat")
+kill "$(cat daemon)"
+[ "$state" = S ] || fail "the daemon's state was $state"
+
 # SIGTERM reaches the job and its commands, and what the job says as it cleans up is reported.
 rm child
 "$PROGRAM" sh -c 'trap "echo cleaned $((1 + 1)); exit 3" TERM; sleep 60 & echo $! > child; wait' > out 2> err &
