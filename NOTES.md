@@ -44,6 +44,6 @@
 - Histories hold each incident's last line of output, and not the command line.
 - A history folder that another user may have planted is refused as "access is denied". That's one that belongs, or whose link belongs, to someone other than me, root and the owner of the folder above, unless the folder above is root's and only root can write to it, or I'm not root and it's mine and not world-writable. It's also any link in a world-writable folder that isn't sticky. `--state .` is never refused for this.
 - The job gets hush's input, descriptors and variables, apart from most that begin with `STET_`. It runs in its own session, so it can't prompt on /dev/tty.
-- SIGTERM, SIGINT, SIGHUP and SIGQUIT are passed on to the job's process group. A job that times out gets SIGTERM, and SIGKILL 10 s later.
+- SIGTERM, SIGINT, SIGHUP and SIGQUIT are passed on to the job's process group. If a job times out, that group gets SIGTERM and SIGCONT, and whatever is left of it 10 s later gets SIGKILL. A job that ends in time has nothing killed.
 - Output is read for 2 s after the job exits. A process that it left behind keeps running, but can't write to those streams after that.
 - Output beyond 4 MiB goes to an unnamed file in `$TMPDIR` or /tmp. If that can't be written or can't be private, it stays in memory.

@@ -1,10 +1,9 @@
 // Runs the wrapped command, and captures what it prints.
-import children
 import exec
 import sockets
-import tasks
 import unix
 import ./capture { Capture }
+import ./running { Running }
 
 pub type Status = exited(Int) | killed(Int) | timed_out | not_found | not_started(reason: Text)
 
@@ -46,14 +45,20 @@ fn signal_name(number: Int) -> Text {
 // daemon that the job started can't hold back the report.
 const leftover_output_wait = 2s
 
-// How long a job that has timed out gets between SIGTERM and SIGKILL.
-const grace = 10s
-
 // A request to stop is passed on to the job, whose ending is then reported like any other.
 pub fn run(program: Setting, arguments: [Text], timeout: Duration) -> Run {
   sockets.receive_signals([:term, :int, :hup, :quit], signals => {
-    supervise(start(program, arguments), timeout, signals)
+    match start(program, arguments) {
+      :started(child) => supervise(child, timeout, signals)
+      :failed(:missing) => without_output(:not_found)
+      :failed(cause) => without_output(:not_started("{cause}"))
+      :not_runnable => without_output(:not_started("it isn't a program"))
+    }
   })
+}
+
+fn without_output(take status: Status) -> Run {
+  Run { status, stdout: Capture.new(), stderr: Capture.new() }
 }
 
 fn start(program: Setting, arguments: [Text]) -> exec.StartResult {
@@ -73,43 +78,20 @@ fn start(program: Setting, arguments: [Text]) -> exec.StartResult {
   exec.start(exec.any_program("/bin/sh", shell_arguments + arguments), options)
 }
 
-fn supervise(
-  take started: exec.StartResult,
-  timeout: Duration,
-  signals: sockets.SignalQueue,
-) -> Run {
-  // The streams are kept apart, so that their timing can't change the order of what's captured.
-  var stdout = Capture.new(), stderr = Capture.new()
-  var running = children.Children<Int>.new(max_queued_bytes: 0)
-  _ = running.add(0, started, timeout, exec.StopOptions { grace, read_after: leftover_output_wait })
-  pid = running.child(0).map(child => Exec.pid(child))
+fn supervise(take child: exec.Child, timeout: Duration, signals: sockets.SignalQueue) -> Run {
+  var process = Running.new(child)
+  process.follow_until(:exited, timeout, signals)
+  exit_in_time = copy process.exit
+  if exit_in_time is none { process.stop(signals) }
+  process.follow_until(:closed, leftover_output_wait, signals)
 
-  loop {
-    (_, signal) = tasks.race(() => running.wait(), () => signals.next())
-    if signal is some(kind) and running.child(0) is some(child) {
-      _ = Exec.signal(child, kind, group: true)  // The job may have just ended.
-    }
-
-    while running.next() is some(event) {
-      match event {
-        :output(_, chunk) => stdout.add(chunk)
-        :error(_, chunk) => stderr.add(chunk)
-        :exited(_, result) => return Run { status: status_of(result.status), stdout, stderr, pid }
-        :writable(_) => {}
-      }
-    }
+  status: Status = match exit_in_time {
+    some(:exited(code)) => :exited(code)
+    some(:killed(signal)) => :killed(signal)
+    none => :timed_out
   }
-}
 
-fn status_of(status: exec.ExitStatus) -> Status {
-  match status {
-    :exited(code) => :exited(code)
-    :killed(signal) => :killed(signal)
-    :failed(:missing) => :not_found
-    :failed(cause) => :not_started("{cause}")
-    :not_runnable => :not_started("it isn't a program")
-    :timed_out => :timed_out
-    :needs_terminal | :too_large | :canceled =>
-      panic("the job has no terminal and no limit on its output, and nothing cancels it")
-  }
+  pid = process.pid
+  (stdout, stderr) = process.into_output()
+  Run { status, stdout, stderr, pid }
 }
