@@ -26,7 +26,7 @@ type Folder = temporary | namesake | other
 pub fn temp_name_end(line: [u8], at: Size, temp_folder: Str?) -> Size? {
   if at > 0 and name_bytes.has(line[at - 1]) { return none }
   word = line[at..line.skip(at, name_bytes)]
-  if word.is_empty() { return none }
+  if word.is_empty() or word == ".".bytes { return none }
   folder = folder_before(line[..at], temp_folder)
   if folder is :other and not word.contains("tmp") { return none }
 

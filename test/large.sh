@@ -27,3 +27,10 @@ job='yes 1 | head -c 20000000 | tr "\n" " "; exit 1'
 hush_exits 1 sh -c "$job"
 hush_exits 1 sh -c "$job"
 expect_silence
+
+# No part of a line is searched again for each word that follows it.
+for piece in /. // .aB3456 'a1;' '6 Jan '; do
+  yes "$piece" | tr -d '\n' | head -c 1000000 > line
+  timeout 30 "$PROGRAM" --name "$piece" sh -c 'cat line; exit 1' > out || true
+  grep -q 'NEW FAILURE' out || fail "a line of $piece took too long"
+done
