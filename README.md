@@ -51,12 +51,12 @@ Other numbers, such as error codes and addresses, are kept. A failure with anoth
 ## What's proved, and what's tested
 
 Proved about the rules, in src/history.stet:
-- A failure is treated as new exactly if no open incident has its fingerprint. A known one is silenced exactly while the last reminder, or else the first failure, is less than an interval away.
+- A failure is treated as new exactly if no open incident has its fingerprint, and it opens no incident but its own. A known one is silenced exactly while the last reminder, or else the first failure, is less than an interval away.
 - Each silenced failure adds one to the counts. No count is lost or doubled as it moves into a reminder or a recovery notice, and either of those takes all the counts.
 
 Proved about saving and printing, in src/notifier.stet, unless printing itself fails:
 - A failure is printed, or else its fingerprint was open in the history that was loaded, the rules silenced it, and a history with one more count was saved. A history that was found damaged, or that couldn't be locked, read or saved, silences nothing.
-- If the history can be used, a failure prints any reminder that's due, with all the counts. A notice that an earlier run left is printed when the history is loaded.
+- If the history can be used, a failure prints any reminder that's due, with all the counts, and none of them stays in the history. With no reminder due, they all stay. A notice that an earlier run left is printed when the history is loaded.
 - If the history can be used, a success after a failure prints a recovery notice with that outage's counts, and leaves nothing open. A success prints a warning exactly if the history is damaged or can't be used.
 
 Proved there even for a run that's cut off:

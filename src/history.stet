@@ -78,6 +78,13 @@ pub fn History.record_failure(
   claim (result is :new | :changed) == not (old self).is_open(ending.fingerprint)
   claim @is_open(ending.fingerprint)
 
+  // No other fingerprint is opened, so a failure that was never recorded can't be silenced.
+  claim if @outage is some(outage) {
+    every incident in outage.incidents {
+      incident.fingerprint == ending.fingerprint or (old self).is_open(incident.fingerprint)
+    }
+  }
+
   // A silenced failure is counted once, and no other count is lost or made up.
   claim @owed() == (old self).owed() + if result is :silenced { 1 } else { 0 }
 

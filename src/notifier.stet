@@ -51,6 +51,15 @@ spec fn is_recovery_from(notice: Notice, outage: Outage) -> Bool {
   notice.kind is :recovery and notice.outage == outage
 }
 
+// No reminder is due by the clock that this run read.
+spec fn is_recent(history: History, interval: Duration) -> Bool {
+  if history.outage is some(outage) {
+    any Clock.now() returned now { -interval < now - outage.reminded_at < interval }
+  } else {
+    true
+  }
+}
+
 pub fn report_failure(
   edit report: Report,
   store: Store,
@@ -82,6 +91,22 @@ pub fn report_failure(
     is_printed_in_full(run)
       or (last Store.save(_, saved) returned _
         and any Store.load(_) returned some(loaded) { saved.uncounted() == loaded.uncounted() + 1 })
+  }
+
+  // One that's printed loses no count either: they all stay in the file, or all go to a reminder.
+  claim if succeeds and not has_store_failed() {
+    after Store.load(_) returned some(loaded) {
+      last Store.save(_, saved) returned _
+        and saved.unsent.is_empty()
+        and (History.record_failure returned :silenced
+          or (saved.uncounted() == loaded.uncounted() and is_recent(loaded, interval))
+          or (saved.uncounted() == 0 and not is_recent(loaded, interval)))
+    }
+  }
+
+  // The rules are given this failure and this interval.
+  claim before History.record_failure(_, recorded, _, wait) {
+    recorded == ending and wait == interval
   }
 
   // If the clock is an interval or more from the last reminder, one is printed with every count.
