@@ -36,7 +36,7 @@ Options go before the command. Reports go to standard output. hush exits with th
 
 A folder that hush makes has mode 700, and the files that it writes have mode 600. A folder that already exists keeps its mode, and hush says nothing about it. **Anyone who can write to the folder can tamper with the histories,** and so silence a failure or lose its counts. Anyone who can list it sees the files' names, which are hashes of the jobs' names.
 
-hush refuses a folder that another user may have planted, such as theirs in /tmp, with "access is denied". It then prints a warning and every failure in full. Choose another folder, or `chown` it. It does the same on a disk that would open the files to other users whatever their mode, as FAT and SMB mounts often do.
+hush refuses a folder that another user may have planted, such as theirs in /tmp, with "access is denied". It then prints a warning and every failure in full. Choose another folder, or `chown` it. It does the same on a disk that would open the files to other users whatever their mode, as FAT and SMB mounts often do. Only the folder and the one above it are checked, so keep both out of folders that others can write to: /tmp/theirs/state is accepted.
 
 ## What counts as the same failure
 
@@ -46,7 +46,7 @@ A fingerprint is made of the exit status and the last lines of standard error an
 - **Process numbers:** the job's own, and those that the line marks, as in `sshd[812]:`, `pid=812`, `(node:812)`, `process 812 died` and `812 Killed`. The numbers in `failed to process 17 records`, `/api/process 500` and `exit code of child process: 2` are kept.
 - **Temporary names,** such as `tmp.Gq7xPb2LwA` and `data.812.tmp`, and a name directly in /tmp, /var/tmp, /dev/shm or `$TMPDIR`, unless it's as plain as `users.csv`, `Shard2.parquet` or `users-2027-01-06.csv`. In any other folder named tmp, such as /srv/app/tmp, a bare word such as `cache` is kept too. The copies that sed and rsync write beside a file, such as `sedGq7xPb` and `.users.csv.Gq7xPb`, lose their random part.
 
-Other numbers, such as error codes and addresses, are kept. A failure with another fingerprint is printed as CHANGED FAILURE.
+Other numbers, such as error codes and addresses, are kept, unless they have just the form of one of those. NOTES.md lists such cases. A failure with another fingerprint is printed as CHANGED FAILURE.
 
 ## What's proved, and what's tested
 
@@ -74,7 +74,7 @@ Where the proofs stop:
 - "Printed" means that the failure or notice went to src/report.stet. That's proved to write something, to hide no failed write, and to go through both of the job's streams. The text, the numbers in it and the bytes of the job's output are only tested.
 - "Saved" means that it went to src/store.stet. That's proved to write that history as a private file, once the disk has passed a check that it keeps modes, or to remove the file if there's nothing to remember. That check, the real modes, which folders are refused, which file a job gets, reading a history back and detecting damage are only tested. A checksum is checked on every load.
 - They take a fingerprint as given. Masking is only tested, on examples and on generated numbers, names and dates in a fixed set of messages. It's a guess from the words on a line, and NOTES.md says where it's known to guess wrong.
-- Running the job and capturing its output are only tested, and so is the absence of panics there and in the masks. Running out of memory isn't covered.
+- Running the job, stopping it and capturing its output are only tested, and so is the absence of panics there and in the masks. Running out of memory isn't covered.
 - The runtime's own remarks on standard error are outside them, so scripts test the built program for those. That the library's lock says nothing during a limited wait is only tested too.
 - Each is about one run. How runs add up is tested against a model of the spec, with overlapping runs, and with simulated kills, power cuts and disk faults.
 
