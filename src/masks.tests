@@ -327,6 +327,7 @@ fn is_marker(word: Str) -> Bool {
   word.starts_with("tmp") or word is "pid" | "ppid" | "pgid" | "tid"
 }
 
+expect masked("/tmp/processid2.db") == "/tmp/processid2.db"
 expect masked("/tmp/pid2.db") == "/tmp/pid<pid>.db"
 expect masked("/tmp/tmpaaaaaaaa-1970-01-01.csv") == "/tmp/<temp>"
 

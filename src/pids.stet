@@ -6,10 +6,7 @@ const lower_letters = ascii_set_where(c => c is 'a'..='z')
 const word_bytes = ascii_set_where(c => c is 'a'..='z' | 'A'..='Z' | '0'..='9')
 
 // As in "pid 812", "PID=812" and "/proc/812".
-const labels: List<Text> = [
-  "pid", "ppid", "pgid", "tid", "process id", "process_id", "processid", "/proc",
-]
-
+const labels: List<Text> = ["pid", "ppid", "pgid", "tid", "process id", "/proc"]
 const label_separators = ascii_set(" :=#(\"'/")
 
 // As in "SQLSTATE[23000]:", which looks like a syslog tag.
@@ -56,12 +53,19 @@ pub fn pid_end(line: [u8], at: Size, job_pid: Int?, time_end: Size?) -> Size? {
   number = line[at..end]
   after = line[end..]
   is_pid = has_label(before, label_separators, labels)
+    or is_field_value(before)
     or is_log_tag(before, number, after, time_end)
     or follows_process_word(before, after)
     or is_signal_report(before, after)
     or is_tool_prefix(before, after)
     or (job_pid is some(pid) and number.to_int() == pid)
   if is_pid { end } else { none }
+}
+
+// As in "process_id=812" and `"processId": 812`, but not a name such as processid2.db.
+fn is_field_value(before: [u8]) -> Bool {
+  label = find_label(before, label_separators, ["process_id", "processid"]) else return false
+  label.gap.has('=') or label.gap.has(':')
 }
 
 // As in "sshd[812]:" and "06:06:11 [812]:", but not "failed [500]:". A shorter number is likelier
