@@ -65,12 +65,11 @@ fn file_name_time_end(line: [u8], at: Size) -> Size? {
   skip_shape(line, end, file_name_fraction_shapes)
 }
 
-// Whether the number at `at` only looks like a day, as in "db01 May be down" and "error 12 Jan 6".
+// Whether the number at `at` only looks like a day, as in "db01 May be down" and
+// "error 12 Jan 6 06:06".
 fn is_stray_number_before_month(line: [u8], at: Size) -> Bool {
   end = shape_end(line, at, "o N") else return false
-  has_own_day = shape_end(line, end, " ") is some(next)
-    and shape_end(line, next, "o") is not none
-    and time_end(line, next) is none
+  has_own_day = first_shape_end(line, end, [" o h:m", " o, Y", " o Y"]) is not none
   has_own_day or ends_in_word(line[..at])
 }
 

@@ -170,6 +170,10 @@ test "a date takes no number from the words before it" (number: u8, seconds: u32
   }
 }
 
+test "a date takes no count from the words after it" (count: u8) {
+  expect masked("on 6 Jan {count} files failed") == "on <date> {count} files failed"
+}
+
 test "a time is masked after a color code, and after a name if it has seconds" {
   line = each("\u{1b}[1;32m06:06 x", "\u{1b}[K6:06:11 x", "log-06:06:11 x", `a\n06:06:11 x`)
   expect masked(line).ends_with("<time> x")
