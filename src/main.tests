@@ -408,6 +408,7 @@ table Turn | code: Int | message: Str | later: Duration {
 }
 
 test "whatever fails during a run, no count is lost or given in two notices" (turn: Turn) {
+  set_time_limit(120s)  // --thorough runs it again for each of thousands of faults.
   with_tool(() => {
     for _ in 0..3 { _ = run_backup(1, "disk full") }
     set_time(turn.later)

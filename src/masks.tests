@@ -427,6 +427,8 @@ test "a copy that's made beside a file loses only its random part" (word: Word, 
   }
 }
 
+expect masked(".-.aaaaaA") == ".-.<temp>"
+
 test "a chosen name that resembles such a copy is kept" {
   line = each(
     "/srv/.env.backup",
@@ -449,7 +451,9 @@ test "the random part of such a copy seldom passes for a chosen one" {
 
 test "any bytes can be masked, and a line with nothing to mask is left alone" (line: List<u8>) {
   result = mask(line, example)
-  may_have_temp_name = line.contains("tmp") or line.contains("/")
+  has_hidden_name =
+    line.words().any(word => word.starts_with(".") or word.contains("'.") or word.contains("\"."))
+  may_have_temp_name = line.contains("tmp") or line.contains("/") or has_hidden_name
   if not may_have_temp_name and not line.any(byte => byte.is_digit()) {
     expect result.words().list() == line.words().list()
     if not line.contains("  ") and not line.has('\t') { expect result == line }
