@@ -1,21 +1,7 @@
 # Notes
 
 ## Open questions about the spec
-- **What is a job's "ending"?** Taken to be how it ended (its exit code or signal) and the last lines of each of its two streams. A change further up is the same problem. So by default, two Java exceptions with the same last 20 stack frames are one failure.
-- **"Exactly one" notice, when the wrapper is killed.** Printing and saving can't be one step. A notice with counts is saved before it's printed, so it's never lost. If a run is cut off around the printing, the next run prints that same notice and says that it may be a repeat.
-- **Are elapsed times "dates"?** They're masked too, after "after", "took" or "in". Otherwise every `curl` failure would be new.
-- **Is 01:22 a time?** Not at the end of a name, as in web01:22 or backup-06:06, unless it has seconds, and not after a colon or a dot, as in main.c:12:34 or time:06:06:11. Anywhere else it is, so "line 12:34" and "line 13:35" are the same failure.
-- **Which other numbers are dates?** One that could as well be a version, a port or a count is kept: 6.1.2027, 1/6/27, 6:06 without AM, and the last part of "20270106 060611" and 06:06:11:123. One that has a date's usual form is masked, even in "order 20120304", part-2027-01-06-0001 and "06:06:11,404".
-- **Which names are temporary?** One line can't always tell, so rules 1 and 5 pull against each other.
-  - A name that counts as temporary is masked whole. So /tmp/users and /tmp/orders, which have no extension, are the same failure, and so are users.812.tmp and orders.812.tmp, and /tmp/db1_users.sql and /tmp/db1_orders.sql.
-  - A name that looks chosen is kept. About 1 in 100 names from a template such as /tmp/dumpXXXXXX.sql or /srv/tmp/dumpXXXXXX look so by chance, and are printed as a changed failure. So do as many of sed's and rsync's copies.
-  - Any other random name outside those folders, or further down in them, is kept. So /tmp/app/job.Gq7xPb is new on every run.
-- **Is the number after "process" a process number?** It's taken for one unless the line shows otherwise: "process" is in a path, follows a word such as "to" or "cannot", or ends a phrase with a colon, or the number starts a longer word or is followed by a plural. So "batch process 17 failed" and "batch process 18 failed" are the same failure, and "stuck process: 812" is new with each number.
-- **Is a number in brackets a process number?** Only with three digits or more and a colon after it, and straight after a name or a time. So "rows[812]: bad" and "rows[813]: bad" are the same failure, as are "06:06:11 [500]: no" and "06:06:11 [401]: no". "backup [812]: no" and PostgreSQL's "06:06:11 UTC [812] ERROR" are new with each number. So are the bare numbers in nginx's "812#812:", in Ruby's and glog's log lines, and in job.812.lock.
-- **A silenced run that finds a notice left by an interrupted run** prints that notice. Rule 2 wins over rule 7.
-- **A disk that ignores modes,** such as FAT, may open every file to other users. Silence needs a history, and a history there can't be private. Privacy wins: none is saved, so every failure is printed, with a warning.
-- **How far up can a folder be planted?** Only the history folder and the one above it are checked. Whoever owns /tmp/theirs can tamper with `--state /tmp/theirs/state`. Checking further up would refuse root a history in a user's home.
-- **Counts in a damaged history** can't be trusted, so they're given up. The report says so.
+None.
 
 ## Rules that must always hold
 1. A failure that I haven't seen is printed by the run in which it happens.
@@ -28,6 +14,11 @@
 8. Other users can't read my histories.
 
 ## Other rules
+These are settled, and so are the known limits among them.
+
+### Reports and counts
+- A job's "ending" is how it ended (its exit code or signal) and the last lines of each of its two streams. A change further up is the same problem. So by default, two Java exceptions with the same last 20 stack frames are one failure.
+- Blank lines, the spaces around a line and the width of a gap don't change a fingerprint. Only the last 1 MiB of each stream goes into it.
 - A job that exits with 0 has succeeded, and its output is dropped, even on standard error.
 - A problem that comes back while its incident is open is silenced, even if another came in between.
 - A success closes every incident, so the next failure is new.
@@ -35,8 +26,22 @@
 - A reminder is only sent by a run that fails, and shows that run's output.
 - A reminder closes the incidents that haven't recurred for a whole interval. One that returns later is announced again.
 - A clock that's set back by a whole interval or more from the last reminder brings one at once.
-- Blank lines, the spaces around a line and the width of a gap don't change a fingerprint. Only the last 1 MiB of each stream goes into it.
-- A damaged history is reported once, even if the job succeeded, and is kept beside the new one as `.damaged`.
+- Printing and saving can't be one step. A notice with counts is saved before it's printed, so it's never lost. If a run is cut off around the printing, the next run prints that same notice and says that it may be a repeat.
+- A silenced run that finds a notice left by an interrupted run prints that notice. Rule 2 wins over rule 7.
+
+### The masks, and their known wrong guesses
+- **Elapsed times** are masked as dates are, after "after", "took" or "in". Otherwise every `curl` failure would be new.
+- **01:22 is a time,** except at the end of a name, as in web01:22 or backup-06:06, unless it has seconds, and after a colon or a dot, as in main.c:12:34 or time:06:06:11. So "line 12:34" and "line 13:35" are the same failure.
+- **A number that has a date's usual form** is masked, even in "order 20120304", part-2027-01-06-0001 and "06:06:11,404". One that could as well be a version, a port or a count is kept: 6.1.2027, 1/6/27, 6:06 without AM, and the last part of "20270106 060611" and 06:06:11:123.
+- **Temporary names** can't always be told from one line, so rules 1 and 5 pull against each other.
+  - A name that counts as temporary is masked whole. So /tmp/users and /tmp/orders, which have no extension, are the same failure, and so are users.812.tmp and orders.812.tmp, and /tmp/db1_users.sql and /tmp/db1_orders.sql.
+  - A name that looks chosen is kept. About 1 in 100 names from a template such as /tmp/dumpXXXXXX.sql or /srv/tmp/dumpXXXXXX look so by chance, and are printed as a changed failure. So do as many of sed's and rsync's copies.
+  - Any other random name outside those folders, or further down in them, is kept. So /tmp/app/job.Gq7xPb is new on every run.
+- **The number after "process"** is taken for a process number unless the line shows otherwise: "process" is in a path, follows a word such as "to" or "cannot", or ends a phrase with a colon, or the number starts a longer word or is followed by a plural. So "batch process 17 failed" and "batch process 18 failed" are the same failure, and "stuck process: 812" is new with each number.
+- **A number in brackets** is a process number only with three digits or more and a colon after it, and straight after a name or a time. So "rows[812]: bad" and "rows[813]: bad" are the same failure, as are "06:06:11 [500]: no" and "06:06:11 [401]: no". "backup [812]: no" and PostgreSQL's "06:06:11 UTC [812] ERROR" are new with each number. So are the bare numbers in nginx's "812#812:", in Ruby's and glog's log lines, and in job.812.lock.
+
+### The history, and its known limits
+- A damaged history is reported once, even if the job succeeded, and is kept beside the new one as `.damaged`. Its counts can't be trusted, so they're given up, and the report says so.
 - A history over 256 MiB, or with a count too large to add to, counts as damaged.
 - While a history exists but can't be read or saved, a run that succeeds prints a warning. The recovery notice waits until it can be saved.
 - Runs of one job may overlap, and are recorded in the order that they end. One that can't get the history's lock in 30 s does without the history.
@@ -44,7 +49,11 @@
 - If hush is killed just as it tests whether a folder keeps files private, an empty `.hush-*` file is left there.
 - Histories hold each incident's last line of output, and not the command line.
 - A history folder that another user may have planted is refused as "access is denied". That's one that belongs, or whose link belongs, to someone other than me, root and the owner of the folder above, unless the folder above is root's and only root can write to it, or I'm not root and it's mine and not world-writable. It's also any link in a world-writable folder that isn't sticky. `--state .` is never refused for this.
+- Only the history folder and the one above it are checked. Whoever owns /tmp/theirs can tamper with `--state /tmp/theirs/state`. Checking further up would refuse root a history in a user's home.
+- A disk that ignores modes, such as FAT, may open every file to other users. Silence needs a history, and a history there can't be private. Privacy wins: none is saved, so every failure is printed, with a warning.
 - A link that's inside /tmp or `$TMPDIR` and leads out of it isn't followed. A history behind one can't be used, and the runtime also says why on standard error.
+
+### Running the job
 - The job gets hush's input, descriptors and variables, apart from most that begin with `STET_`. It runs in its own session, so it can't prompt on /dev/tty.
 - SIGTERM, SIGINT, SIGHUP and SIGQUIT are passed on to the job's process group. If a job times out, that group gets SIGTERM and SIGCONT, and whatever is left of it 10 s later gets SIGKILL. A job that ends in time has nothing killed.
 - Output is read for 2 s after the job exits. A process that it left behind keeps running, but can't write to those streams after that.
