@@ -148,6 +148,23 @@ test "--lines sets how much of the output counts" {
   })
 }
 
+const null_pointer = "java.lang.NullPointerException"
+
+// Returns a message with 60 stack frames below it.
+fn with_frames(message: Str) -> Text {
+  frames = List.filled_by(60, i => "\tat org.example.Step{i + 1}.run(Step{i + 1}.java:{i + 11})\n")
+  "{message}\n{frames.join("")}"
+}
+
+test "another exception is printed, though its stack frames are the same" {
+  with_tool(() => {
+    (first, second) = (with_frames(null_pointer), with_frames("java.sql.SQLException: disk full"))
+    heading = "FAILURE: backup\nEnded with: exit code 1\n\n--- standard error ---\n"
+    expect run_backup(1, first) == "NEW {heading}{first}"
+    expect run_backup(1, second) == "CHANGED {heading}{second}"
+  })
+}
+
 test "a name in $TMPDIR is temporary, and the same name elsewhere isn't" {
   with_tool(() => {
     options = each("TMPDIR=/scratch", "TMPDIR=/scratch/", "TMPDIR=/scratch//", "TMPDIR=/scratch/.")
