@@ -12,12 +12,13 @@ None.
 6. Trouble with the history never stops my job from running, and never changes its exit code.
 7. A run whose failure is silenced, or that succeeds with nothing to report, writes nothing to standard output or to standard error.
 8. Other users can't read my histories.
+9. With no `--lines`, a failure that differs from every open incident anywhere in the last 200 lines of either stream, apart from what's masked, is printed by the run in which it happens.
 
 ## Other rules
 These are settled, and so are the known limits among them.
 
 ### Reports and counts
-- A job's "ending" is how it ended (its exit code or signal) and the last lines of each of its two streams. A change further up is the same problem. So by default, two Java exceptions with the same last 20 stack frames are one failure.
+- A job's "ending" is how it ended (its exit code or signal) and the last lines of each of its two streams. A change further up is the same problem.
 - Blank lines, the spaces around a line and the width of a gap don't change a fingerprint. Only the last 1 MiB of each stream goes into it.
 - A job that exits with 0 has succeeded, and its output is dropped, even on standard error.
 - A problem that comes back while its incident is open is silenced, even if another came in between.

@@ -27,7 +27,7 @@ The last of those prints:
 | `-n`, `--name NAME` | The job's name in reports and in the history. The default is its command line, so give a name if that changes from run to run, has a password in it, or is shared by two jobs. |
 | `-r`, `--remind TIME` | How long a job may keep failing before a reminder. The default is `12h`. |
 | `-t`, `--timeout TIME` | Stop the job after this long, and count that as a failure. There's no default. |
-| `--lines N` | How many of each stream's last lines go into the fingerprint. The default is 20, and with 0 only the exit status counts. |
+| `--lines N` | How many of each stream's last lines go into the fingerprint. The default is 200, and with 0 only the exit status counts. |
 | `--state FOLDER` | Where histories are kept. The default is `$XDG_STATE_HOME/hush`, or `~/.local/state/hush`. |
 
 Options go before the command. Reports go to standard output. hush exits with the job's code: 128 plus the signal if it was killed, 124 if it timed out, 126 if it couldn't start and 127 if it wasn't found. Its own codes are 2 for a wrong option, and 125 if the job succeeded but a report couldn't be printed.
@@ -47,6 +47,8 @@ A fingerprint is made of the exit status and the last lines of standard error an
 - **Temporary names,** such as `tmp.Gq7xPb2LwA` and `data.812.tmp`, and a name directly in /tmp, /var/tmp, /dev/shm or `$TMPDIR`, unless it's as plain as `users.csv`, `Shard2.parquet` or `users-2027-01-06.csv`. In any other folder named tmp, such as /srv/app/tmp, a bare word such as `cache` is kept too. The copies that sed and rsync write beside a file, such as `sedGq7xPb` and `.users.csv.Gq7xPb`, lose their random part.
 
 Other numbers, such as error codes and addresses, are kept, unless they have just the form of one of those. NOTES.md lists such cases. A failure with another fingerprint is printed as CHANGED FAILURE.
+
+By default the last 200 lines of each stream count, without the blank ones, and within its last 1 MiB. hush doesn't recognize stack traces. **A message more than 200 lines from the end needs a higher `--lines`,** or a change in it is silenced. A job whose earlier lines vary needs a lower one, or each of its failures is printed.
 
 ## What's proved, and what's tested
 

@@ -16,7 +16,7 @@ data Options {
   name: Name?,  // the job's name in reports and in the history (default: its command line)
   remind: Interval = 12h,  // how long a job may keep failing before a reminder
   timeout: Interval?,  // stop the job after this long, and count that as a failure
-  lines: Size = 20,  // how many of each stream's last lines tell one failure from another
+  lines: Size = 200,  // how many of each stream's last lines tell one failure from another
   state: cli.File?,  // the folder for histories (default: ~/.local/state/hush)
   command: cli.Setting,
   arguments: cli.Rest,

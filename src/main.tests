@@ -210,6 +210,13 @@ test "the last line that counts is the 200th, or as --lines says, without the bl
   })
 }
 
+test "--help gives the default for --lines" {
+  with_tool(() => {
+    lines = run_command("--help").stdout.lines().map(line => "{line}")
+    expect lines.any(line => line.contains("--lines N") and line.ends_with("(200 by default)"))
+  })
+}
+
 test "a name in $TMPDIR is temporary, and the same name elsewhere isn't" {
   with_tool(() => {
     options = each("TMPDIR=/scratch", "TMPDIR=/scratch/", "TMPDIR=/scratch//", "TMPDIR=/scratch/.")
