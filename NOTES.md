@@ -1,7 +1,7 @@
 # Notes
 
 ## Open questions about the spec
-None.
+- **Does rule 9 cover the lines that an open incident never recorded?** Taken not to. An incident from when the default was 20 is known only by its last 20 lines, so a failure that prints just those, with nothing above them, is silenced and counted as that incident. The history can't tell it from a true repeat of a 20-line failure.
 
 ## Rules that must always hold
 1. A failure that I haven't seen is printed by the run in which it happens.
@@ -13,6 +13,7 @@ None.
 7. A run whose failure is silenced, or that succeeds with nothing to report, writes nothing to standard output or to standard error.
 8. Other users can't read my histories.
 9. With no `--lines`, a failure that differs from every open incident anywhere in the last 200 lines of either stream, apart from what's masked, is printed by the run in which it happens.
+10. No count is lost when an open incident's fingerprint changes with the default for `--lines`.
 
 ## Other rules
 These are settled, and so are the known limits among them.
@@ -22,6 +23,7 @@ These are settled, and so are the known limits among them.
 - Blank lines, the spaces around a line and the width of a gap don't change a fingerprint. Only the last 1 MiB of each stream goes into it.
 - A job that exits with 0 has succeeded, and its output is dropped, even on standard error.
 - A problem that comes back while its incident is open is silenced, even if another came in between.
+- An open incident whose fingerprint changes, by an upgrade or another `--lines`, is announced once more, as CHANGED FAILURE. What was silenced under its old fingerprint is counted in the next reminder or recovery notice.
 - A success closes every incident, so the next failure is new.
 - A job has one reminder clock. A changed failure doesn't restart it, and a reminder counts all of the job's incidents.
 - A reminder is only sent by a run that fails, and shows that run's output.

@@ -415,6 +415,56 @@ fn counted_in(printed: Str) -> Int {
   notices.sum(notice => notice.words().get(4)?.to_int() else panic("that word is the count"))
 }
 
+// hush wrote this at 10:24 on the tests' day, when --lines was 20 by default. It has 2 silenced
+// failures of `with_frames(null_pointer)`, and 1 of "no route".
+const history_by_20_lines = "ca7db654f6581fc60f52e20ef44cda404c0178ed714eb30e712184221c2826c6\n"
+  + `{"outage":{"since":"2027-01-06T10:24:37.523461Z","reminded_at":"2027-01-06T10:24:37.523461Z",`
+  + `"failures":5,"incidents":[{"fingerprint":"a94f3dc4c066894a207bd24f3bc25cad",`
+  + `"summary":"exit code 1: at org.example.Step60.run(Step60.java:70)",`
+  + `"last_seen":"2027-01-06T10:24:37.532830Z","failures":3,"silenced":2},`
+  + `{"fingerprint":"303d06c0d8634f30c09e762dc8d953ae","summary":"exit code 2: no route",`
+  + `"last_seen":"2027-01-06T10:24:37.538953Z","failures":2,"silenced":1}]},"unsent":[]}`
+  + "\n"
+
+fn with_history_by_20_lines(scene: fn()) {
+  with_tool(() => {
+    io.make_folders(state_folder)
+    write_file("{state_folder}/54d00d867758cef816bc4685f58e327b.history", history_by_20_lines)
+    set_time(5h)
+    scene()
+  })
+}
+
+test "an older history still silences a short failure, and a long one with --lines 20" {
+  with_history_by_20_lines(() => {
+    expect run_backup(2, "no route") == ""
+    expect run_backup(1, with_frames(null_pointer), "--lines 20") == ""
+    expect run_backup(0).contains("Failures: 7 in all, 5 silenced")
+  })
+}
+
+test "a long failure in an older history is announced once more, and keeps its counts" {
+  with_history_by_20_lines(() => {
+    failure = with_frames(null_pointer)
+    expect run_backup(1, failure).starts_with("CHANGED FAILURE") and run_backup(1, failure) == ""
+
+    set_time(17h)
+    (code, headline) = each((1, "STILL FAILING"), (0, "RECOVERED"))
+    notice = run_backup(code, failure)
+    expect notice.starts_with(headline) and counted_in(notice) == 4
+    expect counted_in(run_backup(0)) == 0
+  })
+}
+
+test "a reminder that's due as such a failure is announced has the older history's counts" {
+  with_history_by_20_lines(() => {
+    set_time(17h)
+    printed = run_backup(1, with_frames(null_pointer))
+    expect printed.starts_with("CHANGED FAILURE") and printed.contains("STILL FAILING")
+    expect counted_in(printed) == 3 and counted_in(run_backup(0)) == 0
+  })
+}
+
 type Problem = disk | network | password
 type Step = fail_with(Problem) | succeed | pass_time(twenty_minutes: u8)
 
