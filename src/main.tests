@@ -240,6 +240,16 @@ test "a failure with another code is printed, though the code is in brackets" {
   })
 }
 
+test "a failure is silenced though another process number follows its time in brackets" {
+  with_tool(() => {
+    first = run_backup(1, "[2027-01-06 06:05:11] [812]: request failed [500]: no")
+    expect first.starts_with("NEW FAILURE")
+    expect run_backup(1, "[2027-01-06 06:10:11] [41977]: request failed [500]: no") == ""
+    third = run_backup(1, "[2027-01-06 06:15:11] [9001]: request failed [401]: no")
+    expect third.starts_with("CHANGED FAILURE")
+  })
+}
+
 test "npm's failure is silenced, though its log has a new name each time" {
   with_tool(() => {
     message = "npm error A complete log is in: /home/ann/.npm/_logs/2027-01-06T@Z-debug-0.log"
