@@ -290,6 +290,43 @@ test "a number in brackets is a process's only after a program's name or a time"
   }
 }
 
+test "any time leads to a process number, with or without square brackets" (ms: Millis, pid: Pid) {
+  formats = [
+    "%H:%M:%S",
+    "%3:%M %p",
+    "%Y-%m-%d",
+    "%Y-%m-%d %H:%M:%S,%L",
+    "%Y-%m-%dT%H:%M:%S.%LZ",
+    "%d/%b/%Y:%H:%M:%S +0100",
+    "Wed %b %d %H:%M:%S UTC %Y",
+    "%Y-%m-%d - %H:%M:%S",
+    "%m-%d %H:%M:%S",
+    "%-m/%-d/%y, %3:%M %p",
+    "1799215570.%L",
+  ]
+
+  for format in formats {
+    stamp = formatted(Moment.from_ms(ms), format)
+    for template in ["@ ", "[@] ", "[@]", "[ @ ] ", "ERROR [@] ", "[ERROR][@]", "[06:06] [@] "] {
+      lead = template.replace("@", stamp)
+      expect masked_by_words("{lead}[{100 + pid}]: failed [500]: no")
+        == "{masked_by_words(lead)}[<pid>]: failed [500]: no"
+    }
+  }
+}
+
+test "any code is kept after brackets that aren't a time's own" (word: Word, code: Pid) {
+  leads = [
+    "[@] ", "[812] ", "[] ", "06:06:11] ", "[@] 06:06:11] ", "[06:06:11]] ", "[06:06:11] @ ",
+    "[06:06:11] [@] ", "[06:06:11 @] ", "[@ at 06:06:11] ", "[@ after 12 ms] ",
+  ]
+
+  for lead in leads {
+    brackets = "[{100 + code}]: no"
+    expect masked_by_words(lead.replace("@", "x{spelled(word)}") + brackets).ends_with(brackets)
+  }
+}
+
 table Blank | text: Str {
   space     | " "
   tab       | "\t"
