@@ -117,6 +117,17 @@ pub fn elapsed_time_end(line: [u8], at: Size) -> Size? {
   if elapsed_units.any(unit => unit.bytes == line[start..end]) { end } else { none }
 }
 
+const numeric_date_bytes = ascii_set("0123456789 -/.,")
+
+// Finds the end of the square brackets around the time from `start` to `end`. They may also hold a
+// date, as in "[1/6/27 06:06:11]", but not words, as in "[failed after 12 ms]".
+pub fn brackets_end(line: [u8], start: Size, end: Size) -> Size? {
+  after = try first_shape_end(line, end, ["]", " ]"])
+  var inside = start
+  while inside > 0 and numeric_date_bytes.has(line[inside - 1]) { inside -= 1 }
+  if line.get(inside - 1) == '[' { after } else { none }
+}
+
 fn time_end(line: [u8], at: Size) -> Size? {
   end = try first_shape_end(line, at, time_shapes)
   skip_shape(line, skip_shape(line, end, [" p", "p"]), zone_shapes)

@@ -18,8 +18,11 @@ pub fn mask(printed: [u8], context: Context) -> List<u8> {
   while at < line.size {
     if match_at(line, at, context, time_end) is some(found) {
       masked.extend(found.mask)
+      if found.mask is "<date>" | "<time>" {
+        time_end = dates.brackets_end(line, at, found.end) else found.end
+      }
+
       at = found.end
-      if found.mask is "<date>" | "<time>" { time_end = at }
     } else {
       masked.push(line[at])
       at += 1

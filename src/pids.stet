@@ -44,7 +44,7 @@ const signal_messages: List<Text> = [
 ]
 
 // Returns the end of the process number that starts at `at`, if there is one. `time_end` is where
-// the last date or time before it ends.
+// the last date or time before it ends, with any square brackets around it.
 pub fn pid_end(line: [u8], at: Size, job_pid: Int?, time_end: Size?) -> Size? {
   end = line.skip(at, digits)
   if end == at { return none }
@@ -68,8 +68,8 @@ fn is_field_value(before: [u8]) -> Bool {
   label.gap.has('=') or label.gap.has(':')
 }
 
-// As in "sshd[812]:" and "06:06:11 [812]:", but not "failed [500]:". A shorter number is likelier
-// to be an index, as in "make[1]:".
+// As in "sshd[812]:", "06:06:11 [812]:" and "[06:06:11] [812]:", but not "failed [500]:". A shorter
+// number is likelier to be an index, as in "make[1]:".
 fn is_log_tag(before: [u8], number: [u8], after: [u8], time_end: Size?) -> Bool {
   lead = before.strip_suffix("[") else return false
   if number.size < 3 or not after.starts_with("]:") { return false }
