@@ -75,7 +75,7 @@ Proved about the whole command, in src/main.stet:
 Where the proofs stop:
 - "Printed" means that the failure or notice went to src/report.stet. That's proved to write something, to hide no failed write, and to go through both of the job's streams. The text, the numbers in it and the bytes of the job's output are only tested.
 - "Saved" means that it went to src/store.stet. That's proved to write that history as a private file, once the disk has passed a check that it keeps modes, or to remove the file if there's nothing to remember. That check, the real modes, which folders are refused, which file a job gets, reading a history back and detecting damage are only tested. A checksum is checked on every load.
-- They take a fingerprint as given. Masking is only tested, on examples and on generated numbers, names and dates in a fixed set of messages. It's a guess from the words on a line, and NOTES.md says where it's known to guess wrong.
+- They take a fingerprint as given. Which lines go into it, and the default of 200, are only tested. So is masking, on examples and on generated numbers, names and dates in a fixed set of messages. It's a guess from the words on a line, and NOTES.md says where it's known to guess wrong.
 - Running the job, stopping it and capturing its output are only tested, and so is the absence of panics there and in the masks. Running out of memory isn't covered.
 - The runtime's own remarks on standard error are outside them, so scripts test the built program for those. That the library's lock says nothing during a limited wait is only tested too.
 - Each is about one run. How runs add up is tested against a model of the spec, with overlapping runs, and with simulated kills, power cuts and disk faults.
