@@ -1,19 +1,23 @@
 # Notes
 
 ## Open questions about the spec
-- **Does rule 9 cover the lines that an open incident never recorded?** Taken not to. An incident from when the default was 20 is known only by its last 20 lines, so a failure that prints just those, with nothing above them, is silenced and counted as that incident. The history can't tell it from a true repeat of a 20-line failure.
+- **Do skipped lines use up the last 1 MiB of a stream?** Taken to, as blank lines do. So a change in a message with more than 1 MiB of skipped lines below it, in the same stream, is silenced. Looking further would mean matching all of a job's output, however long.
 
 ## Rules that must always hold
 1. A failure that I haven't seen is printed by the run in which it happens.
 2. Every failure that was kept from me is counted in exactly one later reminder or recovery notice.
 3. If the history is damaged, or can't be read or saved, I get the failure in full.
 4. A job that keeps failing reminds me at every interval, and a date far in the future can't silence it until then.
-5. I hear nothing when nothing has changed: another date, process number or temporary name isn't news.
+5. I hear nothing when nothing has changed: another date, process number or temporary name isn't news, unless `--keep` says so.
 6. Trouble with the history never stops my job from running, and never changes its exit code.
 7. A run whose failure is silenced, or that succeeds with nothing to report, writes nothing to standard output or to standard error.
 8. Other users can't read my histories.
-9. With no `--lines`, a failure that differs from every open incident anywhere in the last 200 lines of either stream, apart from what's masked, is printed by the run in which it happens.
+9. With no `--lines`, a failure that differs from every open incident anywhere in the last 200 lines of either stream, apart from what's masked or skipped, is printed by the run in which it happens.
 10. No count is lost when an open incident's fingerprint changes with the default for `--lines`.
+11. With patterns, two failures are never taken for the same if their counted lines differ in kept text, or in text that no mask hides.
+12. An incident never silences a failure that was run with other patterns, and changing them loses no count.
+13. A printed failure has the job's whole output, with nothing masked or skipped.
+14. A history holds no pattern in readable form, and no readable output but each incident's summary.
 
 ## Other rules
 These are settled, and so are the known limits among them.
@@ -23,7 +27,8 @@ These are settled, and so are the known limits among them.
 - Blank lines, the spaces around a line and the width of a gap don't change a fingerprint. Only the last 1 MiB of each stream goes into it.
 - A job that exits with 0 has succeeded, and its output is dropped, even on standard error.
 - A problem that comes back while its incident is open is silenced, even if another came in between.
-- An open incident whose fingerprint changes, by an upgrade or another `--lines`, is announced once more, as CHANGED FAILURE. What was silenced under its old fingerprint is counted in the next reminder or recovery notice.
+- An open incident whose fingerprint changes, by an upgrade, another `--lines` or other patterns, is announced once more, as CHANGED FAILURE. What was silenced under its old fingerprint is counted in the next reminder or recovery notice.
+- An incident from when the default for `--lines` was 20 is known only by its last 20 lines, and rule 9 doesn't cover the others. So a failure that prints just those, with nothing above them, is silenced and counted as that incident.
 - A success closes every incident, so the next failure is new.
 - A job has one reminder clock. A changed failure doesn't restart it, and a reminder counts all of the job's incidents.
 - A reminder is only sent by a run that fails, and shows that run's output.
@@ -31,6 +36,19 @@ These are settled, and so are the known limits among them.
 - A clock that's set back by a whole interval or more from the last reminder brings one at once.
 - Printing and saving can't be one step. A notice with counts is saved before it's printed, so it's never lost. If a run is cut off around the printing, the next run prints that same notice and says that it may be a repeat.
 - A silenced run that finds a notice left by an interrupted run prints that notice. Rule 2 wins over rule 7.
+
+### Patterns
+- A gap is a run of spaces and tabs. Patterns that differ only in the width of a gap are the same pattern.
+- A pattern isn't trimmed, though lines are. So "retrying " doesn't match at the end of a line.
+- The argument after `--mask`, `--skip` or `--keep` is its pattern, even if it starts with a dash.
+- With patterns, it counts where a line has a hidden part, but not how long that is or which mask hid it.
+- With patterns, a line that starts above a stream's last 1 MiB and ends inside it counts whole, so that a pattern can match it. One that starts more than 2 MiB from the end is seen from there on.
+- Going back to earlier patterns finds their incidents again, if those are still open.
+
+### What's new since the last failure
+- The previous failure is the last one that the history recorded. One that was printed while the history couldn't be used is passed over.
+- Its counted lines are those of its own run, so a higher `--lines` can list older lines as new.
+- A line that has only moved, or comes more often, isn't new.
 
 ### The masks, and their known wrong guesses
 - **Elapsed times** are masked as dates are, after "after", "took" or "in". Otherwise every `curl` failure would be new.
@@ -50,7 +68,7 @@ These are settled, and so are the known limits among them.
 - Runs of one job may overlap, and are recorded in the order that they end. One that can't get the history's lock in 30 s does without the history.
 - A run in which hush is killed before it has saved or printed anything isn't counted.
 - If hush is killed just as it tests whether a folder keeps files private, an empty `.hush-*` file is left there.
-- Histories hold each incident's last line of output, and not the command line.
+- Histories hold each incident's last line of output that isn't skipped, and a hash of each counted line of the last failure. They don't hold the command line.
 - A history folder that another user may have planted is refused as "access is denied". That's one that belongs, or whose link belongs, to someone other than me, root and the owner of the folder above, unless the folder above is root's and only root can write to it, or I'm not root and it's mine and not world-writable. It's also any link in a world-writable folder that isn't sticky. `--state .` is never refused for this.
 - Only the history folder and the one above it are checked. Whoever owns /tmp/theirs can tamper with `--state /tmp/theirs/state`. Checking further up would refuse root a history in a user's home.
 - A disk that ignores modes, such as FAT, may open every file to other users. Silence needs a history, and a history there can't be private. Privacy wins: none is saved, so every failure is printed, with a warning.
