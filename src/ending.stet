@@ -4,6 +4,7 @@ import printf
 import sha256 { Sha256 }
 import ./job { Run }
 import ./masks
+import ./noise { Patterns }
 
 pub data Ending {
   fingerprint: Text,  // Two failures are the same problem if these are equal.
@@ -15,12 +16,13 @@ const summary_bytes = 160
 
 // Each stream has last lines of its own. A program often flushes its standard output as it exits,
 // and in one merged stream that would push its error message out of the ending.
-pub fn of_run(run: Run, line_count: Size, context: masks.Context) -> Ending {
+pub fn of_run(run: Run, line_count: Size, context: masks.Context, patterns: Patterns) -> Ending {
   var hash = Sha256.new()
+  hash.add(patterns.key)
   hash.add("{run.status.describe()}\n")
   for stream in [run.stderr.tail(), run.stdout.tail()] {
     for line in last_lines(stream, line_count) {
-      hash.add(masks.mask(line, context))
+      hash.add(patterns.mask(line, context))
       hash.add("\n")
     }
 

@@ -1,8 +1,13 @@
 import ./capture { Capture }
 
-fn ending(stderr: Str, stdout: Str = "", status: job.Status = :exited(1)) -> Ending {
+fn ending(
+  stderr: Str,
+  stdout: Str = "",
+  status: job.Status = :exited(1),
+  patterns: Patterns = Patterns.new(),
+) -> Ending {
   run = Run { status, stdout: Capture.new(stdout.bytes), stderr: Capture.new(stderr.bytes) }
-  of_run(run, 2, masks.Context { now: Moment.epoch() })
+  of_run(run, 2, masks.Context { now: Moment.epoch() }, patterns)
 }
 
 fn fingerprint(stderr: Str, stdout: Str = "", status: job.Status = :exited(1)) -> Text {
@@ -91,4 +96,11 @@ test "two failures have one fingerprint exactly if their trouble is the same" (a
 
 fn fingerprints_with(noise: Noise) -> List<Text> {
   Trouble.all.flat_map(trouble => noisy_lines(trouble, noise)).map(line => fingerprint(line))
+}
+
+test "no printed text passes for a hidden part" {
+  patterns = Patterns.new([copy `id {n}`.bytes])
+  lines = ["id 7", "id", "id #", "id <pid>", `id {n}`, "id \u{0}", "id 7 .", "id \t ."]
+  fingerprints = lines.map(line => ending(line, patterns: patterns).fingerprint)
+  expect Set.of(fingerprints).size == fingerprints.size
 }

@@ -3,9 +3,11 @@ import cli
 import io
 import settings
 import shlex
+import system
 import ./ending
 import ./job { Run }
 import ./masks
+import ./noise { Patterns }
 import ./notifier
 import ./report { Report }
 import ./store { Store }
@@ -17,6 +19,7 @@ data Options {
   remind: Interval = 12h,  // how long a job may keep failing before a reminder
   timeout: Interval?,  // stop the job after this long, and count that as a failure
   lines: Size = 200,  // how many of each stream's last lines tell one failure from another
+  mask: MaskTexts,  // hide what the wildcards {n}, {word} and {rest} match
   state: cli.File?,  // the folder for histories (default: ~/.local/state/hush)
   command: cli.Setting,
   arguments: cli.Rest,
@@ -27,6 +30,7 @@ Options is cli.Cli {
   remind as "-r --remind TIME",
   timeout as "-t --timeout TIME",
   lines as "--lines N",
+  mask as "--mask PATTERN",
   state as "--state FOLDER",
   command as "COMMAND",
   arguments as "ARGUMENT"
@@ -34,6 +38,14 @@ Options is cli.Cli {
 
 type Name = Text where not it.is_blank(), "can't be blank"
 type Interval = Duration where it > 0s, "has to be more than 0s"
+
+type PatternTexts = List<cli.AnyText>
+  where it.all(text => not text.text().is_blank()), "can't be blank",
+    it.all(text => not noise.parse(text.text()).has_endless_wildcard()),
+    "can't have a wildcard directly before another, or before a character that it would take"
+
+type MaskTexts = PatternTexts
+  where it.all(text => noise.parse(text.text()).has_wildcard()), `needs {n}, {word} or {rest}`
 
 // The exit code if the job succeeded, but what had to be said about it couldn't be printed.
 const lost_report_code: u8 = 125
@@ -68,6 +80,11 @@ fn Options.job_name(self) -> Text {
   @name else shlex.join(words.map(word => word[..]))
 }
 
+fn Options.patterns(self) -> Patterns { Patterns.new(@mask.map(text => as_typed(text))) }
+
+// A pattern needn't be UTF-8, any more than a job's output.
+fn as_typed(argument: cli.AnyText) -> List<u8> { system.raw_name_bytes(argument.text()) }
+
 // Returns none if there's nowhere to keep a history. The job still has to run then.
 fn Options.state_folder(self) -> Path? {
   @state?.path()
@@ -87,8 +104,11 @@ fn report_run(options: Options, run: Run) fails io.Error {
     run.status is not :exited(0)
       and reported == run
       and interval == options.remind
-      and any ending.of_run(ended, lines, _) returned its_ending {
-        ended == run and lines == options.lines and its_ending == failure
+      and any ending.of_run(ended, lines, _, patterns) returned its_ending {
+        ended == run
+          and lines == options.lines
+          and patterns == options.patterns()
+          and its_ending == failure
       }
   }
 
@@ -111,7 +131,7 @@ fn report_run(options: Options, run: Run) fails io.Error {
     temp_folder: Env.get("TMPDIR").map(name => copy name.text()),
   }
 
-  failure = ending.of_run(run, options.lines, context)
+  failure = ending.of_run(run, options.lines, context, options.patterns())
   notifier.report_failure(edit report, store, run, failure, options.remind)
 }
 

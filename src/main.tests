@@ -283,6 +283,30 @@ test "a failure is silenced though its columns are padded with another number of
   })
 }
 
+test "a failure is silenced if only what --mask hides has changed" {
+  with_tool(() => {
+    options = `--mask 'request {word} denied' --mask '-{n} rows'`
+    expect run_backup(1, "request  7c-5a denied\n-12 rows\n", options)
+      .ends_with("---\nrequest  7c-5a denied\n-12 rows\n")
+    expect run_backup(1, "request e70e-20120304 denied\n-3 rows\n", options) == ""
+    expect run_backup(1, "request 7c-5a failed\n-12 rows\n", options).starts_with("CHANGED FAILURE")
+  })
+}
+
+// Expects a command line to be refused for this option, without running the job.
+fn expect_refusal(option: Str, pattern: Str) {
+  result = run_command("--state state --name import {option} '{pattern}' backup")
+  expect result.exit_code == 2 and result.stdout == "" and Exec.calls.is_empty()
+  expect result.stderr.lines()[0].contains(option)
+}
+
+test "a wrong pattern is refused by its option's name" {
+  with_tool(() => {
+    expect_refusal("--mask", each("", " \t", `{word}-old`, `{rest}x`, `{n}{word}`))
+    expect_refusal("--mask", `request {id} denied`)
+  })
+}
+
 test "with nowhere to keep a history, every failure is printed" {
   with_tool(() => {
     for _ in 0..2 {

@@ -1,5 +1,6 @@
 // Replaces the parts of a line that differ between two runs with the same trouble.
 import ./dates
+import ./pattern { Span }
 import ./pids
 import ./temp_names
 
@@ -12,29 +13,43 @@ pub data Context {
 
 data Match { end: Size, mask: Str }
 
+pub data Found { span: Span, mask: Str }
+
 pub fn mask(printed: [u8], context: Context) -> List<u8> {
   line = with_narrow_gaps(printed)
-  var masked = List<u8>(), at: Size = 0, time_end: Size? = none
+  var masked = List<u8>(), at: Size = 0
+  for found in find(line, context) {
+    masked.extend(line[at..found.span.start])
+    masked.extend(found.mask)
+    at = found.span.end
+  }
+
+  masked.extend(line[at..])
+  masked
+}
+
+// Returns the parts to mask in a line with narrow gaps, from left to right.
+pub fn find(line: [u8], context: Context) -> List<Found> {
+  var parts = List<Found>(), at: Size = 0, time_end: Size? = none
   while at < line.size {
     if match_at(line, at, context, time_end) is some(found) {
-      masked.extend(found.mask)
+      parts.push(Found { span: Span { start: at, end: found.end }, mask: found.mask })
       if found.mask is "<date>" | "<time>" {
         time_end = dates.brackets_end(line, at, found.end) else found.end
       }
 
       at = found.end
     } else {
-      masked.push(line[at])
       at += 1
     }
   }
 
-  masked
+  parts
 }
 
 // Makes each run of spaces and tabs one space. Numbers are often padded, so the width of a gap can
 // depend on what's masked.
-fn with_narrow_gaps(line: [u8]) -> List<u8> {
+pub fn with_narrow_gaps(line: [u8]) -> List<u8> {
   var narrow = List<u8>()
   for byte in line {
     if byte is not ' ' | '\t' {

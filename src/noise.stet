@@ -1,0 +1,65 @@
+// Applies the patterns that say what's noise in a job's output, and what's news.
+import codec
+import ./masks
+import ./pattern { Pattern, Span }
+
+// Reads a pattern so that any gap in it matches any gap in a line.
+pub fn parse(text: [u8]) -> Pattern { Pattern.new(masks.with_narrow_gaps(text)) }
+
+pub type Patterns {
+  masks: List<Pattern> = [],
+  pub readonly key: Text = "",  // This tells one set of patterns from another. It's empty for none.
+}
+
+pub fn Patterns.new(masked: [List<u8>] = []) -> Patterns {
+  Patterns { masks: masked.map(text => parse(text)), key: key_of("mask", masked) }
+}
+
+fn key_of(option: Str, texts: [List<u8>]) -> Text {
+  entries = texts.map(text => "{option} {codec.hex(masks.with_narrow_gaps(text))}\n")
+  Set.of(entries).keys().sorted().join("")
+}
+
+pub fn Patterns.is_empty(self) -> Bool { @key.is_empty() }
+
+// Returns the line as it goes into a fingerprint.
+pub fn Patterns.mask(self, printed: [u8], context: masks.Context) -> List<u8> {
+  // Saved fingerprints depend on this form, in which each built-in mask leaves its own name.
+  if @is_empty() { return masks.mask(printed, context) }
+
+  line = masks.with_narrow_gaps(printed)
+  var hidden = masks.find(line, context).map(found => found.span)
+  for mask in @masks {
+    for found in mask.matches(line) { hidden.extend(found.wildcards) }
+  }
+
+  hide(line, hidden)
+}
+
+// A line with narrow gaps has no tab, so nothing that a job prints can pass for a hidden part.
+const hidden_part: u8 = '\t'
+
+// Leaves one `hidden_part` for each run of hidden bytes.
+fn hide(line: [u8], hidden: [Span]) -> List<u8> {
+  is_hidden = coverage(line.size, hidden)
+  var masked = List<u8>()
+  for at, byte in line {
+    if not is_hidden[at] {
+      masked.push(byte)
+    } else if masked.last() != hidden_part {
+      masked.push(hidden_part)
+    }
+  }
+
+  masked
+}
+
+// Returns whether each position is in one of the spans.
+fn coverage(size: Size, spans: [Span]) -> List<Bool> {
+  var is_covered = List.filled(size, false)
+  for span in spans {
+    for at in span.start..span.end { is_covered[at] = true }
+  }
+
+  is_covered
+}
