@@ -21,7 +21,7 @@ pub fn of_run(run: Run, line_count: Size, context: masks.Context, patterns: Patt
   hash.add(patterns.key)
   hash.add("{run.status.describe()}\n")
   for stream in [run.stderr.tail(), run.stdout.tail()] {
-    for line in last_lines(stream, line_count) {
+    for line in last_lines(stream, line_count, patterns) {
       hash.add(patterns.mask(line, context))
       hash.add("\n")
     }
@@ -29,25 +29,28 @@ pub fn of_run(run: Run, line_count: Size, context: masks.Context, patterns: Patt
     hash.add("\n")  // No line is blank, so this marks the end of the stream.
   }
 
-  Ending { fingerprint: codec.hex(hash.digest()[..fingerprint_bytes]), summary: summary_of(run) }
+  Ending {
+    fingerprint: codec.hex(hash.digest()[..fingerprint_bytes]),
+    summary: summary_of(run, patterns),
+  }
 }
 
-fn summary_of(run: Run) -> Text {
+fn summary_of(run: Run, patterns: Patterns) -> Text {
   status = run.status.describe()
-  lines = last_lines(run.stdout.tail(), 1) + last_lines(run.stderr.tail(), 1)
+  lines = last_lines(run.stdout.tail(), 1, patterns) + last_lines(run.stderr.tail(), 1, patterns)
   line = lines.last() else return status
   shown = line.first_items(summary_bytes).trim_partial_char().utf8_lossy()
   ellipsis = if line.size > summary_bytes { "..." } else { "" }
   "{status}: {printf.replace_control_chars(shown)}{ellipsis}"
 }
 
-// Returns the last `count` lines that aren't blank, trimmed and in order.
-fn last_lines(stream: [u8], count: Size) -> List<[u8]> {
+// Returns the last `count` lines that aren't blank or skipped, trimmed and in order.
+fn last_lines(stream: [u8], count: Size, patterns: Patterns) -> List<[u8]> {
   var lines = List<[u8]>(), rest = stream
   while lines.size < count and not rest.is_empty() {
     newline = rest.find_last('\n') else -1
     line = rest[newline + 1..].trim()
-    if not line.is_empty() { lines.push(line) }
+    if not line.is_empty() and not patterns.is_skipped(line) { lines.push(line) }
     rest = rest[..max(newline, 0)]
   }
 

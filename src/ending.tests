@@ -55,7 +55,7 @@ table Piece | text: Str {
 test "the last lines match a plain model" (pieces: List<Piece>, count: u8) {
   text = pieces.map(piece => piece.text).join("")
   lines = text.split('\n').map(line => line.trim()).filter(line => line != "")
-  expect last_lines(text, count).map(line => line.utf8_lossy())
+  expect last_lines(text, count, Patterns.new()).map(line => line.utf8_lossy())
     == lines.last_items(count).map(line => "{line}")
 }
 
@@ -103,4 +103,21 @@ test "no printed text passes for a hidden part" {
   lines = ["id 7", "id", "id #", "id <pid>", `id {n}`, "id \u{0}", "id 7 .", "id \t ."]
   fingerprints = lines.map(line => ending(line, patterns: patterns).fingerprint)
   expect Set.of(fingerprints).size == fingerprints.size
+}
+
+fn skipping(text: Str) -> Patterns { Patterns.new(skip: [copy text.bytes]) }
+
+test "skipped lines don't use up the count" (pieces: List<Piece>, count: u8) {
+  text = pieces.map(piece => piece.text).join("")
+  lines =
+    text.split('\n').map(line => line.trim()).filter(line => line != "" and not line.contains("aa"))
+  expect last_lines(text, count, skipping("aa")).map(line => line.utf8_lossy())
+    == lines.last_items(count).map(line => "{line}")
+}
+
+test "a skipped line is never the summary" {
+  patterns = skipping("retrying")
+  expect ending("no route\nretrying\n", patterns: patterns).summary == "exit code 1: no route"
+  expect ending("retrying", "a\nretrying", patterns: patterns).summary == "exit code 1: a"
+  expect ending("retrying", "retrying", patterns: patterns).summary == "exit code 1"
 }

@@ -20,6 +20,7 @@ data Options {
   timeout: Interval?,  // stop the job after this long, and count that as a failure
   lines: Size = 200,  // how many of each stream's last lines tell one failure from another
   mask: MaskTexts,  // hide what the wildcards {n}, {word} and {rest} match
+  skip: PatternTexts,  // leave out each line with a match
   state: cli.File?,  // the folder for histories (default: ~/.local/state/hush)
   command: cli.Setting,
   arguments: cli.Rest,
@@ -31,6 +32,7 @@ Options is cli.Cli {
   timeout as "-t --timeout TIME",
   lines as "--lines N",
   mask as "--mask PATTERN",
+  skip as "--skip PATTERN",
   state as "--state FOLDER",
   command as "COMMAND",
   arguments as "ARGUMENT"
@@ -80,10 +82,12 @@ fn Options.job_name(self) -> Text {
   @name else shlex.join(words.map(word => word[..]))
 }
 
-fn Options.patterns(self) -> Patterns { Patterns.new(@mask.map(text => as_typed(text))) }
+fn Options.patterns(self) -> Patterns { Patterns.new(mask: as_typed(@mask), skip: as_typed(@skip)) }
 
 // A pattern needn't be UTF-8, any more than a job's output.
-fn as_typed(argument: cli.AnyText) -> List<u8> { system.raw_name_bytes(argument.text()) }
+fn as_typed(arguments: [cli.AnyText]) -> List<List<u8>> {
+  arguments.map(argument => system.raw_name_bytes(argument.text()))
+}
 
 // Returns none if there's nowhere to keep a history. The job still has to run then.
 fn Options.state_folder(self) -> Path? {

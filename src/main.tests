@@ -293,6 +293,17 @@ test "a failure is silenced if only what --mask hides has changed" {
   })
 }
 
+test "lines that --skip leaves out are printed, but hide no change and make none" {
+  with_tool(() => {
+    retries = "retrying\n".repeat(300)
+    expect run_backup(1, "no route\n{retries}", "--skip retry").ends_with("no route\n{retries}")
+    expect run_backup(1, "retrying\nno route\nwill retry\n", "--skip retry") == ""
+    expect run_backup(1, "disk full\n{retries}", "--skip retry").starts_with("CHANGED FAILURE")
+    recovery = run_backup(0)
+    expect recovery.contains("exit code 1: no route") and not recovery.contains("retry")
+  })
+}
+
 // Expects a command line to be refused for this option, without running the job.
 fn expect_refusal(option: Str, pattern: Str) {
   result = run_command("--state state --name import {option} '{pattern}' backup")
@@ -302,7 +313,7 @@ fn expect_refusal(option: Str, pattern: Str) {
 
 test "a wrong pattern is refused by its option's name" {
   with_tool(() => {
-    expect_refusal("--mask", each("", " \t", `{word}-old`, `{rest}x`, `{n}{word}`))
+    expect_refusal(each("--mask", "--skip"), each("", " \t", `{word}-old`, `{rest}x`, `{n}{word}`))
     expect_refusal("--mask", `request {id} denied`)
   })
 }

@@ -8,11 +8,16 @@ pub fn parse(text: [u8]) -> Pattern { Pattern.new(masks.with_narrow_gaps(text)) 
 
 pub type Patterns {
   masks: List<Pattern> = [],
+  skips: List<Pattern> = [],
   pub readonly key: Text = "",  // This tells one set of patterns from another. It's empty for none.
 }
 
-pub fn Patterns.new(masked: [List<u8>] = []) -> Patterns {
-  Patterns { masks: masked.map(text => parse(text)), key: key_of("mask", masked) }
+pub fn Patterns.new(mask: [List<u8>] = [], skip: [List<u8>] = []) -> Patterns {
+  Patterns {
+    masks: mask.map(text => parse(text)),
+    skips: skip.map(text => parse(text)),
+    key: key_of("mask", mask) + key_of("skip", skip),
+  }
 }
 
 fn key_of(option: Str, texts: [List<u8>]) -> Text {
@@ -22,6 +27,16 @@ fn key_of(option: Str, texts: [List<u8>]) -> Text {
 
 pub fn Patterns.is_empty(self) -> Bool { @key.is_empty() }
 
+pub fn Patterns.is_skipped(self, printed: [u8]) -> Bool {
+  if @skips.is_empty() { return false }
+  line = masks.with_narrow_gaps(printed)
+  has_match(@skips, line)
+}
+
+fn has_match(patterns: [Pattern], line: [u8]) -> Bool {
+  patterns.any(each => not each.matches(line).is_empty())
+}
+
 // Returns the line as it goes into a fingerprint.
 pub fn Patterns.mask(self, printed: [u8], context: masks.Context) -> List<u8> {
   // Saved fingerprints depend on this form, in which each built-in mask leaves its own name.
@@ -29,8 +44,8 @@ pub fn Patterns.mask(self, printed: [u8], context: masks.Context) -> List<u8> {
 
   line = masks.with_narrow_gaps(printed)
   var hidden = masks.find(line, context).map(found => found.span)
-  for mask in @masks {
-    for found in mask.matches(line) { hidden.extend(found.wildcards) }
+  for each in @masks {
+    for found in each.matches(line) { hidden.extend(found.wildcards) }
   }
 
   hide(line, hidden)

@@ -1,6 +1,8 @@
 fn as_bytes(texts: [Str]) -> List<List<u8>> { texts.map(text => copy text.bytes) }
 
-fn patterns(mask: [Str] = []) -> Patterns { Patterns.new(as_bytes(mask)) }
+fn patterns(mask: [Str] = [], skip: [Str] = []) -> Patterns {
+  Patterns.new(as_bytes(mask), as_bytes(skip))
+}
 
 // Shows each hidden part as #.
 fn Patterns.shown(self, line: Str) -> Text {
@@ -34,6 +36,12 @@ test "with no patterns, only the built-in masks apply, under their own names" {
   expect patterns().shown("2027-01-06 pid  812") == "<date> pid <pid>"
 }
 
+test "a line is skipped if it has a match as it was printed" {
+  skipping = patterns([`try {n}`], skip: ["retrying", "try 2 on 2027-01-06"])
+  expect skipping.is_skipped(each("retrying", "not retrying now", "try\t2  on 2027-01-06"))
+  expect not skipping.is_skipped(each("Retrying", "try 3 on 2027-01-06", "try 2 on 2027-01-07"))
+}
+
 test "the order of patterns, their repeats and the width of their gaps don't change the key" {
   expect patterns([`a {n}`, `b{n}`]).key == patterns([`b{n}`, `a  {n}`, `b{n}`]).key
 }
@@ -42,6 +50,8 @@ test "other patterns have another key" {
   keys = [
     patterns().key,
     patterns([`a{n}`]).key,
+    patterns(skip: [`a{n}`]).key,
+    patterns([`a{n}`], skip: [`a{n}`]).key,
     patterns([`A{n}`]).key,
     patterns([`a{n} `]).key,
     patterns([`a{n}`, `b{n}`]).key,
