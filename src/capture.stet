@@ -19,6 +19,14 @@ pub fn Capture.new(take start: List<u8> = []) -> Capture { Capture { recent: sta
 
 pub fn Capture.tail(self) -> [u8] { @recent.last_items(tail_bytes) }
 
+// Returns the tail with the start of the line that it cuts, or as much of that as fits in another
+// `tail_bytes`.
+pub fn Capture.uncut_tail(self) -> [u8] {
+  longest = @recent.last_items(2 * tail_bytes)
+  newline = longest[..longest.size - @tail().size].find_last('\n') else -1
+  longest[newline + 1..]
+}
+
 pub fn Capture.add(edit self, chunk: [u8]) {
   @recent.extend(chunk)
   if @recent.size < 4 * tail_bytes or @has_spool_failed { return }
@@ -40,7 +48,7 @@ fn Capture.spool_all_but_tail(edit self) {
   }
 
   file = @spool else panic("it was just created")
-  count = @recent.size - tail_bytes
+  count = @recent.size - @uncut_tail().size
   file.write_at(@spooled_bytes, @recent[..count])
   @spooled_bytes += count
   @recent.remove_range(0, count)

@@ -28,3 +28,12 @@ test "a long stream stays in memory if its temporary file couldn't be private" {
   expect capture.spool is none and capture.recent.size == 5 << 20
   expect io.list_names("/tmp").is_empty()
 }
+
+test "the line that the tail cuts stays in memory, as far as 2 MiB from the end" {
+  io.make_folders("/tmp")
+  (above, expected) = each((0, 0), (1, 1), (1 << 20, 1 << 20), (2 << 20, 1 << 20))
+  var capture = Capture.new()
+  capture.add("{"a".repeat(4 << 20)}\n{"b".repeat(above + tail_bytes)}")
+  expect capture.spool is not none
+  expect capture.uncut_tail() == "b".repeat(expected + tail_bytes).bytes
+}

@@ -2,6 +2,7 @@
 import codec
 import printf
 import sha256 { Sha256 }
+import ./capture { Capture }
 import ./job { Run }
 import ./masks
 import ./noise { Patterns }
@@ -20,7 +21,7 @@ pub fn of_run(run: Run, line_count: Size, context: masks.Context, patterns: Patt
   var hash = Sha256.new()
   hash.add(patterns.key)
   hash.add("{run.status.describe()}\n")
-  for stream in [run.stderr.tail(), run.stdout.tail()] {
+  for stream in [tail_of(run.stderr, patterns), tail_of(run.stdout, patterns)] {
     for line in last_lines(stream, line_count, patterns) {
       hash.add(patterns.mask(line, context))
       hash.add("\n")
@@ -37,11 +38,18 @@ pub fn of_run(run: Run, line_count: Size, context: masks.Context, patterns: Patt
 
 fn summary_of(run: Run, patterns: Patterns) -> Text {
   status = run.status.describe()
-  lines = last_lines(run.stdout.tail(), 1, patterns) + last_lines(run.stderr.tail(), 1, patterns)
+  lines = last_lines(tail_of(run.stdout, patterns), 1, patterns)
+    + last_lines(tail_of(run.stderr, patterns), 1, patterns)
   line = lines.last() else return status
   shown = line.first_items(summary_bytes).trim_partial_char().utf8_lossy()
   ellipsis = if line.size > summary_bytes { "..." } else { "" }
   "{status}: {printf.replace_control_chars(shown)}{ellipsis}"
+}
+
+// A pattern could miss a line that has lost its start. With none, saved fingerprints depend on the
+// cut being where it always was.
+fn tail_of(output: Capture, patterns: Patterns) -> [u8] {
+  if patterns.is_empty() { output.tail() } else { output.uncut_tail() }
 }
 
 // Returns the last `count` lines that aren't blank or skipped, trimmed and in order.

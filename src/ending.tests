@@ -1,5 +1,3 @@
-import ./capture { Capture }
-
 fn ending(
   stderr: Str,
   stdout: Str = "",
@@ -120,4 +118,17 @@ test "a skipped line is never the summary" {
   expect ending("no route\nretrying\n", patterns: patterns).summary == "exit code 1: no route"
   expect ending("retrying", "a\nretrying", patterns: patterns).summary == "exit code 1: a"
   expect ending("retrying", "retrying", patterns: patterns).summary == "exit code 1"
+}
+
+test "a line is still skipped if the last 1 MiB starts in the middle of it" {
+  line = "retrying{".".repeat(100_000)}\n"
+  patterns = skipping("retrying")
+  expect ending(line.repeat(11), patterns: patterns).summary == "exit code 1"
+  expect ending(line.repeat(11), patterns: patterns).fingerprint
+    == ending(line, patterns: patterns).fingerprint
+}
+
+test "with no patterns, nothing above the last 1 MiB counts" {
+  tail = "x".repeat(1 << 20)
+  expect fingerprint("a{tail}") == fingerprint("b{tail}")
 }
