@@ -132,3 +132,31 @@ test "with no patterns, nothing above the last 1 MiB counts" {
   tail = "x".repeat(1 << 20)
   expect fingerprint("a{tail}") == fingerprint("b{tail}")
 }
+
+// What a line says. Only `id` and `pid` are noise.
+data Request { id: u32, pid: u16, code: Digit, day: Digit, trouble: Trouble }
+type Digit = Int where 1 <= it <= 3
+
+fn request_fingerprint(request: Request) -> Text {
+  patterns = Patterns.new(mask: [copy `request {word}`.bytes, copy `said {rest}`.bytes], keep: [
+    copy `code {n}`.bytes,
+    copy `for {word}`.bytes,
+  ])
+  line = "db[{100 + Int(request.pid)}]: no {request.trouble.name} for 2027-01-0{request.day}, "
+    + "request {request.id.hex(8)}-20120304 said {request.id}, code {request.code}, {request.pid}"
+  ending(line, patterns: patterns).fingerprint
+}
+
+test "with patterns, a fingerprint changes exactly with the text that's kept or not hidden" (
+  a: Request,
+  b: Request,
+) {
+  expect request_fingerprint(Request { ..a, id: b.id, pid: b.pid }) == request_fingerprint(a)
+  for other in [
+    Request { ..a, code: b.code },
+    Request { ..a, day: b.day },
+    Request { ..a, trouble: b.trouble },
+  ] {
+    expect (request_fingerprint(other) == request_fingerprint(a)) == (other == a)
+  }
+}

@@ -21,6 +21,7 @@ data Options {
   lines: Size = 200,  // how many of each stream's last lines tell one failure from another
   mask: MaskTexts,  // hide what the wildcards {n}, {word} and {rest} match
   skip: PatternTexts,  // leave out each line with a match
+  keep: PatternTexts,  // make each match count, whatever any mask or --skip says
   state: cli.File?,  // the folder for histories (default: ~/.local/state/hush)
   command: cli.Setting,
   arguments: cli.Rest,
@@ -33,6 +34,7 @@ Options is cli.Cli {
   lines as "--lines N",
   mask as "--mask PATTERN",
   skip as "--skip PATTERN",
+  keep as "--keep PATTERN",
   state as "--state FOLDER",
   command as "COMMAND",
   arguments as "ARGUMENT"
@@ -82,7 +84,9 @@ fn Options.job_name(self) -> Text {
   @name else shlex.join(words.map(word => word[..]))
 }
 
-fn Options.patterns(self) -> Patterns { Patterns.new(mask: as_typed(@mask), skip: as_typed(@skip)) }
+fn Options.patterns(self) -> Patterns {
+  Patterns.new(mask: as_typed(@mask), skip: as_typed(@skip), keep: as_typed(@keep))
+}
 
 // A pattern needn't be UTF-8, any more than a job's output.
 fn as_typed(arguments: [cli.AnyText]) -> List<List<u8>> {

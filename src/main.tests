@@ -304,6 +304,51 @@ test "lines that --skip leaves out are printed, but hide no change and make none
   })
 }
 
+test "--keep makes news of a name that would pass for temporary" {
+  with_tool(() => {
+    options = `--keep '/tmp/{word}'`
+    expect run_backup(1, "06:00:00 no /tmp/users", options).starts_with("NEW FAILURE")
+    expect run_backup(1, "06:05:00 no /tmp/users", options) == ""
+    expect run_backup(1, "06:10:00 no /tmp/orders", options).starts_with("CHANGED FAILURE")
+  })
+}
+
+test "--help lists the options that take a pattern" {
+  with_tool(() => {
+    expect run_command("--help").stdout.contains("--{each("mask", "skip", "keep")} PATTERN")
+  })
+}
+
+table Choice | options: Str                 | set: Int {
+  plain      | ""                           | 0
+  masking    | `--mask 'a{n}'`              | 1
+  skipping   | `--skip 'a{n}'`              | 2
+  keeping    | `--keep 'a{n}'`              | 3
+  two        | "--skip a --skip b"          | 4
+  reordered  | "--skip b --skip a --skip b" | 4
+}
+
+type Choices = List<Choice> where it.size <= 8
+
+test "a failure is silenced only under patterns that it had before, and no count is lost" (
+  choices: Choices,
+  has_lines: Bool,
+) {
+  with_tool(() => {
+    var seen = Set<Int>()
+    for choice in choices {
+      printed =
+        run_backup(1, "disk full", "--lines {if has_lines { 9 } else { 0 }} {choice.options}")
+      headline = if seen.is_empty() { "NEW" } else { "CHANGED" }
+      expect printed
+        == if seen.has(choice.set) { "" } else { "{headline} FAILURE: backup\n{full_failure}" }
+      seen.add(choice.set)
+    }
+
+    expect counted_in(run_backup(0)) == choices.size - seen.size
+  })
+}
+
 // Expects a command line to be refused for this option, without running the job.
 fn expect_refusal(option: Str, pattern: Str) {
   result = run_command("--state state --name import {option} '{pattern}' backup")
@@ -313,7 +358,10 @@ fn expect_refusal(option: Str, pattern: Str) {
 
 test "a wrong pattern is refused by its option's name" {
   with_tool(() => {
-    expect_refusal(each("--mask", "--skip"), each("", " \t", `{word}-old`, `{rest}x`, `{n}{word}`))
+    expect_refusal(
+      each("--mask", "--skip", "--keep"),
+      each("", " \t", `{word}-old`, `{rest}x`, `{n}{word}`),
+    )
     expect_refusal("--mask", `request {id} denied`)
   })
 }

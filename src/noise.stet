@@ -9,14 +9,20 @@ pub fn parse(text: [u8]) -> Pattern { Pattern.new(masks.with_narrow_gaps(text)) 
 pub type Patterns {
   masks: List<Pattern> = [],
   skips: List<Pattern> = [],
+  keeps: List<Pattern> = [],
   pub readonly key: Text = "",  // This tells one set of patterns from another. It's empty for none.
 }
 
-pub fn Patterns.new(mask: [List<u8>] = [], skip: [List<u8>] = []) -> Patterns {
+pub fn Patterns.new(
+  mask: [List<u8>] = [],
+  skip: [List<u8>] = [],
+  keep: [List<u8>] = [],
+) -> Patterns {
   Patterns {
     masks: mask.map(text => parse(text)),
     skips: skip.map(text => parse(text)),
-    key: key_of("mask", mask) + key_of("skip", skip),
+    keeps: keep.map(text => parse(text)),
+    key: key_of("mask", mask) + key_of("skip", skip) + key_of("keep", keep),
   }
 }
 
@@ -30,7 +36,7 @@ pub fn Patterns.is_empty(self) -> Bool { @key.is_empty() }
 pub fn Patterns.is_skipped(self, printed: [u8]) -> Bool {
   if @skips.is_empty() { return false }
   line = masks.with_narrow_gaps(printed)
-  has_match(@skips, line)
+  has_match(@skips, line) and not has_match(@keeps, line)
 }
 
 fn has_match(patterns: [Pattern], line: [u8]) -> Bool {
@@ -48,18 +54,20 @@ pub fn Patterns.mask(self, printed: [u8], context: masks.Context) -> List<u8> {
     for found in each.matches(line) { hidden.extend(found.wildcards) }
   }
 
-  hide(line, hidden)
+  kept = @keeps.flat_map(each => each.matches(line).map(found => found.whole))
+  hide(line, hidden, kept)
 }
 
 // A line with narrow gaps has no tab, so nothing that a job prints can pass for a hidden part.
 const hidden_part: u8 = '\t'
 
-// Leaves one `hidden_part` for each run of hidden bytes.
-fn hide(line: [u8], hidden: [Span]) -> List<u8> {
+// Leaves one `hidden_part` for each run of bytes that are hidden and not kept.
+fn hide(line: [u8], hidden: [Span], kept: [Span]) -> List<u8> {
   is_hidden = coverage(line.size, hidden)
+  is_kept = coverage(line.size, kept)
   var masked = List<u8>()
   for at, byte in line {
-    if not is_hidden[at] {
+    if is_kept[at] or not is_hidden[at] {
       masked.push(byte)
     } else if masked.last() != hidden_part {
       masked.push(hidden_part)

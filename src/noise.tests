@@ -1,7 +1,7 @@
 fn as_bytes(texts: [Str]) -> List<List<u8>> { texts.map(text => copy text.bytes) }
 
-fn patterns(mask: [Str] = [], skip: [Str] = []) -> Patterns {
-  Patterns.new(as_bytes(mask), as_bytes(skip))
+fn patterns(mask: [Str] = [], skip: [Str] = [], keep: [Str] = []) -> Patterns {
+  Patterns.new(as_bytes(mask), as_bytes(skip), as_bytes(keep))
 }
 
 // Shows each hidden part as #.
@@ -42,6 +42,22 @@ test "a line is skipped if it has a match as it was printed" {
   expect not skipping.is_skipped(each("Retrying", "try 3 on 2027-01-06", "try 2 on 2027-01-07"))
 }
 
+test "a kept match counts whole, whatever any mask says, and the rest is masked as usual" {
+  expect patterns(keep: [`/tmp/{word}`]).shown("06:05:11 /tmp/users /var/x /dev/shm/a")
+    == "# /tmp/users /var/x /dev/shm/#"
+  expect patterns(keep: [`for {word}`]).shown("2027-01-06: none for 2027-01-05")
+    == "#: none for 2027-01-05"
+  expect patterns(keep: ["-01-"]).shown("2027-01-06") == "#-01-#"
+  expect patterns([`error: {rest}`], keep: [`code {n}`]).shown("error: a, code\t7, b, code 8")
+    == "error: #code 7#code 8"
+}
+
+test "a line with a kept match isn't skipped" {
+  keeping = patterns(skip: ["retrying"], keep: [`/tmp/{word}`, "retrying now"])
+  expect not keeping.is_skipped(each("no /tmp/users, retrying", "retrying  now"))
+  expect keeping.is_skipped("no /tmp/, retrying")
+}
+
 test "the order of patterns, their repeats and the width of their gaps don't change the key" {
   expect patterns([`a {n}`, `b{n}`]).key == patterns([`b{n}`, `a  {n}`, `b{n}`]).key
 }
@@ -51,6 +67,7 @@ test "other patterns have another key" {
     patterns().key,
     patterns([`a{n}`]).key,
     patterns(skip: [`a{n}`]).key,
+    patterns(keep: [`a{n}`]).key,
     patterns([`a{n}`], skip: [`a{n}`]).key,
     patterns([`A{n}`]).key,
     patterns([`a{n} `]).key,
