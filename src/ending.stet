@@ -8,32 +8,48 @@ import ./masks
 import ./noise { Patterns }
 
 pub data Ending {
-  fingerprint: Text,  // Two failures are the same problem if these are equal.
-  summary: Text,      // This one line stands for the problem in later notices.
+  fingerprint: Text,       // Two failures are the same problem if these are equal.
+  summary: Text,           // This one line stands for the problem in later notices.
+  lines: List<Line> = [],  // These went into the fingerprint, standard error's first.
 }
 
-const fingerprint_bytes = 16
+// A hash is of the masked line, its stream and the patterns. So after a change of patterns, every
+// line is new.
+pub data Line { text: List<u8>, hash: Text }
+
+const hash_bytes = 16
 const summary_bytes = 160
 
 // Each stream has last lines of its own. A program often flushes its standard output as it exits,
 // and in one merged stream that would push its error message out of the ending.
 pub fn of_run(run: Run, line_count: Size, context: masks.Context, patterns: Patterns) -> Ending {
-  var hash = Sha256.new()
+  var hash = Sha256.new(), lines = List<Line>()
   hash.add(patterns.key)
   hash.add("{run.status.describe()}\n")
-  for stream in [tail_of(run.stderr, patterns), tail_of(run.stdout, patterns)] {
-    for line in last_lines(stream, line_count, patterns) {
-      hash.add(patterns.mask(line, context))
+  for index, stream in [tail_of(run.stderr, patterns), tail_of(run.stdout, patterns)] {
+    var line_start = Sha256.new()
+    line_start.add("{patterns.key}stream {index}\n")
+    for text in last_lines(stream, line_count, patterns) {
+      masked = patterns.mask(text, context)
+      hash.add(masked)
       hash.add("\n")
+      lines.push(Line { text, hash: short_hex(line_start.digest_with(masked)) })
     }
 
     hash.add("\n")  // No line is blank, so this marks the end of the stream.
   }
 
-  Ending {
-    fingerprint: codec.hex(hash.digest()[..fingerprint_bytes]),
-    summary: summary_of(run, patterns),
-  }
+  Ending { fingerprint: short_hex(hash.digest()), summary: summary_of(run, patterns), lines }
+}
+
+fn short_hex(digest: [u8; 32]) -> Text { codec.hex(digest[..hash_bytes]) }
+
+// Returns the lines whose hashes an earlier failure didn't have. If that's all of them, there's
+// nothing to point out, and it returns none of them.
+pub fn Ending.new_lines(self, earlier_hashes: [Text]) -> List<Line> {
+  earlier = Set.of(earlier_hashes)
+  new_lines = @lines.filter(line => not earlier.has(line.hash))
+  if new_lines.size < @lines.size { new_lines } else { [] }
 }
 
 fn summary_of(run: Run, patterns: Patterns) -> Text {

@@ -27,7 +27,8 @@ pub data Notice { kind: NoticeKind, at: Moment, outage: Outage }
 
 pub type History {
   pub readonly outage: Outage? = none,
-  pub readonly unsent: List<Notice> = [],  // These may not have been printed yet.
+  pub readonly unsent: List<Notice> = [],     // These may not have been printed yet.
+  pub readonly line_hashes: List<Text> = [],  // These are the last failure's, during an outage.
 }
 
 pub History is Json { is_saved = true }
@@ -109,6 +110,10 @@ pub fn History.record_failure(
     }
   }
 
+  // The next failure is compared with this one, whether or not this one is silenced.
+  claim @line_hashes == ending.lines.map(line => line.hash)
+
+  @line_hashes = ending.lines.map(line => line.hash)
   var outage = @outage.take() else {
     @outage = Outage {
       since: now,
@@ -142,6 +147,7 @@ pub fn History.record_success(edit self, now: Moment) {
     @unsent == old @unsent
   }
 
+  @line_hashes.clear()
   if @outage.take() is some(outage) { @unsent.push(Notice { kind: :recovery, at: now, outage }) }
 }
 

@@ -1,4 +1,5 @@
 // These tests run the real main on a simulated machine, with scripted jobs.
+import codec
 import exec { Script }
 import file_details
 import io
@@ -159,9 +160,10 @@ fn with_frames(message: Str) -> Text {
 test "another exception is printed, though its stack frames are the same" {
   with_tool(() => {
     (first, second) = (with_frames(null_pointer), with_frames("java.sql.SQLException: disk full"))
-    heading = "FAILURE: backup\nEnded with: exit code 1\n\n--- standard error ---\n"
-    expect run_backup(1, first) == "NEW {heading}{first}"
-    expect run_backup(1, second) == "CHANGED {heading}{second}"
+    heading = "FAILURE: backup\nEnded with: exit code 1\n\n"
+    section = "--- new since the last failure ---\njava.sql.SQLException: disk full\n\n"
+    expect run_backup(1, first) == "NEW {heading}--- standard error ---\n{first}"
+    expect run_backup(1, second) == "CHANGED {heading}{section}--- standard error ---\n{second}"
   })
 }
 
@@ -366,6 +368,68 @@ test "a wrong pattern is refused by its option's name" {
   })
 }
 
+// Returns the lines of a report's section on what's new.
+fn listed_as_new(printed: Str) -> List<Text> {
+  (_, some(below)) = printed.cut_text("\n--- new since the last failure ---\n") else return []
+  below.cut_text("\n\n").0.lines().map(line => "{line}")
+}
+
+test "new lines are listed trimmed and not masked, with their repeats" {
+  with_tool(() => {
+    _ = run_backup(1, "06:00:00 starting\n")
+    printed = run_backup(1, "06:05:00 starting\n  06:05:01  no route \r\n\n06:05:02 no route")
+    expect listed_as_new(printed) == ["06:05:01  no route", "06:05:02 no route"]
+  })
+}
+
+test "ten new lines are listed, and the others are counted" {
+  with_tool(() => {
+    (count, last) = each((9, "row 9"), (10, "row 10"), (11, "... and 1 more"))
+    rows = List.filled_by(count, i => "row {i + 1}\n").join("")
+    _ = run_backup(1, "start\n")
+    listed = listed_as_new(run_backup(1, "start\n{rows}"))
+    expect listed.size == count and listed.last() == last
+  })
+}
+
+test "a silenced failure is the one that the next is compared with" {
+  with_tool(() => {
+    expect run_backup(1, "start\na") != "" and run_backup(1, "start\nb") != ""
+    expect run_backup(1, "start\na") == ""
+    expect listed_as_new(run_backup(1, "start\na\nb")) == ["b"]
+  })
+}
+
+test "nothing is listed if no line is new, if all are, or if the patterns have changed" {
+  with_tool(() => {
+    (stderr, options) = each(("b\na\na", ""), ("", ""), ("c\nd", ""), ("a\nc", "--skip z"))
+    _ = run_backup(1, "a\nb")
+    printed = run_backup(1, stderr, options)
+    expect printed.starts_with("CHANGED FAILURE") and not printed.contains("new since")
+  })
+}
+
+test "only a CHANGED FAILURE lists new lines, even as a reminder is due" {
+  with_tool(() => {
+    expect run_backup(1, "start\na") != "" and run_backup(1, "start\nb") != ""
+    set_time(13h)
+    (stderr, listed) = each(("start\na", 0), ("start\nc", 1))
+    printed = run_backup(1, stderr)
+    expect printed.contains("STILL FAILING") and listed_as_new(printed).size == listed
+    expect run_backup(0) != "" and listed_as_new(run_backup(1, "start\nd")).is_empty()
+  })
+}
+
+test "a history holds no pattern, and no output but the summaries" {
+  with_tool(() => {
+    options = `--mask 'secret {word}' --skip secret! --keep secret?`
+    _ = run_backup(1, "secret one\nsecret?\nno route\nsecret!\n", options)
+    saved = read_file_bytes(state_file(".history")) else panic("it was just listed")
+    expect saved.contains("no route") and not saved.contains("secret")
+    expect not saved.contains(codec.hex("secret"))
+  })
+}
+
 test "with nowhere to keep a history, every failure is printed" {
   with_tool(() => {
     for _ in 0..2 {
@@ -546,6 +610,14 @@ test "a long failure in an older history is announced once more, and keeps its c
     notice = run_backup(code, failure)
     expect notice.starts_with(headline) and counted_in(notice) == 4
     expect counted_in(run_backup(0)) == 0
+  })
+}
+
+test "a failure that was recorded without its lines isn't compared with the next" {
+  with_history_by_20_lines(() => {
+    printed = run_backup(2, "no route\ndisk full")
+    expect printed.starts_with("CHANGED FAILURE") and not printed.contains("new since")
+    expect listed_as_new(run_backup(2, "no route\nno disk")) == ["no disk"]
   })
 }
 

@@ -6,7 +6,7 @@
 import ./ending { Ending }
 import ./history { History, Notice, Outage, Verdict, silenced_in }
 import ./job { Run }
-import ./report { Report }
+import ./report { Headline, Report }
 import ./store { Store, Unusable }
 
 // The history couldn't be looked for, locked, read, moved aside or saved.
@@ -22,7 +22,7 @@ spec fn has_store_failed() -> Bool {
 spec fn has_history_trouble() -> Bool { Store.load returned none or has_store_failed() }
 
 spec fn is_printed_in_full(run: Run) -> Bool {
-  any Report.print_failure(_, _, printed) returned _ { printed == run }
+  any Report.print_failure(_, _, printed, _) returned _ { printed == run }
 }
 
 pub spec fn is_printed_or_counted(run: Run) -> Bool {
@@ -128,11 +128,13 @@ pub fn report_failure(
   {
     _lock = store.lock()
     var history = resume(edit report, store)
+    new_lines = ending.new_lines(history.line_hashes)
 
     // The time is read under the lock, so that overlapping runs don't look like a clock set back.
     verdict = history.record_failure(ending, Clock.now(), interval)
     if verdict is :new | :changed {
-      report.print_failure(if verdict is :new { :new_failure } else { :changed_failure }, run)
+      headline: Headline = if verdict is :new { :new_failure } else { :changed_failure }
+      report.print_failure(headline, run, new_lines)
       is_printed = true
     }
 

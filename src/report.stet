@@ -3,6 +3,7 @@ import io
 import printf
 import time
 import ./capture { Capture }
+import ./ending { Line }
 import ./history { Notice }
 import ./job { Run }
 
@@ -29,13 +30,14 @@ spec fn is_copied_out(output: Capture) -> Bool {
   output.tail().is_empty() or any Capture.each_chunk(copied, _) returned _ { copied == output }
 }
 
-// Prints how a run ended, and all of its output.
-pub fn Report.print_failure(edit self, headline: Headline, run: Run) {
+// Prints how a run ended, any lines that are new since the last failure, and all of its output.
+pub fn Report.print_failure(edit self, headline: Headline, run: Run, new_lines: [Line] = []) {
   claim if succeeds {
     is_written() and is_copied_out(run.stderr) and is_copied_out(run.stdout)
   }
 
   @print_section(headline, "Ended with: {run.status.describe()}\n")
+  print_new_lines(new_lines)
   print_stream("standard error", run.stderr)
   print_stream("standard output", run.stdout)
 }
@@ -68,6 +70,17 @@ fn Report.print_section(edit self, headline: Headline, body: Str) {
   gap = if @has_printed { "\n" } else { "" }
   io.write_stdout("{gap}{headline.text}: {@job_name}\n{body}")
   @has_printed = true
+}
+
+const max_listed_lines = 10
+
+fn print_new_lines(lines: [Line]) {
+  if lines.is_empty() { return }
+  io.write_stdout("\n--- new since the last failure ---\n")
+  for line in lines.first_items(max_listed_lines) { io.write_stdout(concat([line.text, "\n"])) }
+  if lines.size > max_listed_lines {
+    io.write_stdout("... and {lines.size - max_listed_lines} more\n")
+  }
 }
 
 fn print_stream(title: Str, output: Capture) {

@@ -12,6 +12,7 @@ test "a history reads back as it was saved" (failures: List<(Ending, u32)>, reco
   if recovers { history.record_success(Moment.epoch()) }
   loaded = decode(encode(history)) else panic("it was taken for damaged")
   expect loaded.outage == history.outage and loaded.unsent == history.unsent
+  expect loaded.line_hashes == history.line_hashes
 }
 
 test "a file with a right checksum and the wrong contents is damaged" {
