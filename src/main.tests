@@ -420,6 +420,56 @@ test "only a CHANGED FAILURE lists new lines, even as a reminder is due" {
   })
 }
 
+test "a line is new if only the other stream had it, and standard error's come first" {
+  with_tool(() => {
+    backup_ends(1, stderr: "disk full\n", stdout: "start\n")
+    expect run_command("backup").stdout.starts_with("NEW FAILURE")
+    rows = List.filled_by(11, i => "row {i + 1} bad\n")
+    backup_ends(1, stderr: "start\ndisk full\n", stdout: "start\n{rows.join("")}")
+    expect run_command("backup").stdout
+      == "CHANGED FAILURE: backup\nEnded with: exit code 1\n"
+        + "\n--- new since the last failure ---\nstart\n{rows[..9].join("")}... and 2 more\n"
+        + "\n--- standard error ---\nstart\ndisk full\n"
+        + "\n--- standard output ---\nstart\n{rows.join("")}"
+  })
+}
+
+test "a new line is listed from as far up as lines count" {
+  with_tool(() => {
+    numbers = List.filled_by(199, i => "{i + 1}\n").join("")
+    backup_ends(1, stdout: "users\n{numbers}")
+    expect run_command("backup").stdout.starts_with("NEW FAILURE")
+    backup_ends(1, stdout: "{each("", "starting\n")}orders\n{numbers}")
+    expect listed_as_new(run_command("backup").stdout) == ["orders"]
+  })
+}
+
+test "masks, skips and keeps work together, in any order" {
+  with_tool(() => {
+    (request, fatal) = (`--mask 'request {word} denied'`, `--mask '[{n}] FATAL'`)
+    (skip, keep) = ("--skip retrying", `--keep '/tmp/{word}'`)
+    options = "--lines 3 {request} {fatal} {skip} {keep}"
+    heading = "FAILURE: backup\nEnded with: exit code 1\n\n"
+
+    first = "2027-01-06 06:05:11 UTC [812] FATAL: no\nrequest 7cced572-5a3e-416d denied\n"
+      + "retrying\ncannot open /tmp/users, not retrying\n"
+    expect run_backup(1, first, options) == "NEW {heading}--- standard error ---\n{first}"
+
+    second = "starting\n2027-01-07 06:10:11 UTC [41977] FATAL: no\n"
+      + "request   e70e-20120304-b5 denied\nretrying\nretrying\n"
+      + "cannot open /tmp/users, not retrying\n"
+    expect run_backup(1, second, "--lines 3 {keep} {skip} {fatal} {request} {request}") == ""
+
+    third = "2027-01-07 06:15:11 UTC [9001] FATAL: no\nrequest ab12 denied\n"
+      + "retrying\nretrying\nretrying\n  cannot open /tmp/orders, not retrying\n"
+    section = "--- new since the last failure ---\ncannot open /tmp/orders, not retrying\n\n"
+    expect run_backup(1, third, options)
+      == "CHANGED {heading}{section}--- standard error ---\n{third}"
+    expect run_backup(1, third, options + ` --mask 'copied, {rest}'`)
+      == "CHANGED {heading}--- standard error ---\n{third}"
+  })
+}
+
 test "a history holds no pattern, and no output but the summaries" {
   with_tool(() => {
     options = `--mask 'secret {word}' --skip secret! --keep secret?`

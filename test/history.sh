@@ -39,6 +39,15 @@ wait
 hush_exits 0 --name overlap true
 expect_text 'Failures: 20 in all, 19 silenced'
 
+# A pattern matches bytes that aren't UTF-8, and a new line is listed as it was printed.
+latin=$(printf 'caf\351')
+job='printf "%s\n" "$@"; exit 1'
+hush_exits 1 --name latin --mask "$latin {n}" sh -c "$job" sh "$latin 1"
+hush_exits 1 --name latin --mask "$latin {n}" sh -c "$job" sh "$latin 2"
+expect_silence
+hush_exits 1 --name latin --mask "$latin {n}" sh -c "$job" sh "$latin 3" "no $latin"
+[ "$(sed -n 5p out)" = "no $latin" ] || fail "expected the new line, but got: $(cat out)"
+
 # A report that couldn't be written isn't remembered as printed.
 "$PROGRAM" false > /dev/full 2> err || true
 hush_exits 1 false

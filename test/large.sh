@@ -34,3 +34,24 @@ for piece in /. // .aB3456 'a1;' '6 Jan ' '06:06] ' '1/6/2027] '; do
   timeout 30 "$PROGRAM" --name "$piece" sh -c 'cat line; exit 1' > out || true
   grep -q 'NEW FAILURE' out || fail "a line of $piece took too long"
 done
+
+# Nor is a long word searched again for each place where a pattern could start.
+head -c 3000000 /dev/zero | tr '\0' a > line
+timeout 30 "$PROGRAM" --name word --mask '{word}.' --skip 'a{word}.' --keep 'aa{word}!' \
+  sh -c 'cat line; exit 1' > out || true
+grep -q 'NEW FAILURE' out || fail "patterns took too long on a long word"
+
+# Skipped lines are all printed, and make no news wherever the last 1 MiB starts among them.
+job='seq -f "copied row %.0f" "$0"; echo disk full >&2; exit 1'
+hush_exits 1 --name rows --skip 'copied row' sh -c "$job" 500000
+[ "$(grep -c 'copied row' out)" = 500000 ] || fail "skipped lines weren't all printed"
+for rows in 100001 100002 300000 9; do
+  hush_exits 1 --name rows --skip 'copied row' sh -c "$job" "$rows"
+  expect_silence
+done
+
+# New lines are found among as many as 1 MiB holds. They're letters, since one of the numbers
+# could be the job's own process number, which is masked.
+hush_exits 1 --name many --lines 1000000 sh -c 'seq 100000 | tr 0-9 a-j; exit 1'
+hush_exits 1 --name many --lines 1000000 sh -c 'seq 160000 | tr 0-9 a-j; exit 1'
+expect_text '... and 59990 more'
