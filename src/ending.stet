@@ -47,6 +47,15 @@ fn short_hex(digest: [u8; 32]) -> Text { codec.hex(digest[..hash_bytes]) }
 // Returns the lines whose hashes an earlier failure didn't have. If that's all of them, there's
 // nothing to point out, and it returns none of them.
 pub fn Ending.new_lines(self, earlier_hashes: [Text]) -> List<Line> {
+  claim every line in result { @lines.has(line) and not earlier_hashes.has(line.hash) }
+
+  // If any line was there before, no new one is left out. Otherwise they all are.
+  claim if any line in @lines { earlier_hashes.has(line.hash) } {
+    every line in @lines { earlier_hashes.has(line.hash) or result.has(line) }
+  } else {
+    result.is_empty()
+  }
+
   earlier = Set.of(earlier_hashes)
   new_lines = @lines.filter(line => not earlier.has(line.hash))
   if new_lines.size < @lines.size { new_lines } else { [] }

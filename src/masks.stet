@@ -50,6 +50,8 @@ pub fn find(line: [u8], context: Context) -> List<Found> {
 // Makes each run of spaces and tabs one space. Numbers are often padded, so the width of a gap can
 // depend on what's masked.
 pub fn with_narrow_gaps(line: [u8]) -> List<u8> {
+  claim not result.has('\t')
+
   var narrow = List<u8>()
   for byte in line {
     if byte is not ' ' | '\t' {

@@ -61,8 +61,30 @@ pub fn Patterns.mask(self, printed: [u8], context: masks.Context) -> List<u8> {
 // A line with narrow gaps has no tab, so nothing that a job prints can pass for a hidden part.
 const hidden_part: u8 = '\t'
 
+spec fn is_in(spans: [Span], at: Int) -> Bool {
+  any span in spans { span.start <= at < span.end }
+}
+
+// The bytes among a line's first `size` that are kept, or that no mask hides.
+spec fn visible(line: [u8], size: Size, hidden: [Span], kept: [Span]) -> [u8] {
+  require size <= line.size
+
+  if size == 0 { return [] }
+  before = visible(line, size - 1, hidden, kept)
+  if is_in(kept, size - 1) or not is_in(hidden, size - 1) {
+    before + [line[size - 1]]
+  } else {
+    before
+  }
+}
+
 // Leaves one `hidden_part` for each run of bytes that are hidden and not kept.
 fn hide(line: [u8], hidden: [Span], kept: [Span]) -> List<u8> {
+  // Every visible byte is left, in order, and no other.
+  claim if not line.has(hidden_part) {
+    result.filter(byte => byte != hidden_part) == visible(line, line.size, hidden, kept)
+  }
+
   is_hidden = coverage(line.size, hidden)
   is_kept = coverage(line.size, kept)
   var masked = List<u8>()
@@ -79,6 +101,8 @@ fn hide(line: [u8], hidden: [Span], kept: [Span]) -> List<u8> {
 
 // Returns whether each position is in one of the spans.
 fn coverage(size: Size, spans: [Span]) -> List<Bool> {
+  claim result.size == size and every at in 0..size { result[at] == is_in(spans, at) }
+
   var is_covered = List.filled(size, false)
   for span in spans {
     for at in span.start..span.end { is_covered[at] = true }
