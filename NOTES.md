@@ -42,6 +42,7 @@ These are settled, and so are the known limits among them.
 - A pattern isn't trimmed, though lines are. So "retrying " doesn't match at the end of a line.
 - The argument after `--mask`, `--skip` or `--keep` is its pattern, even if it starts with a dash.
 - With patterns, it counts where a line has a hidden part, but not how long that is or which mask hid it.
+- The job's own process number is masked wherever it appears, even in a count that happens to equal it, unless `--keep` matches it.
 - With patterns, a line that starts above a stream's last 1 MiB and ends inside it counts whole, so that a pattern can match it. One that starts more than 2 MiB from the end is seen from there on.
 - Going back to earlier patterns finds their incidents again, if those are still open.
 

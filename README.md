@@ -28,6 +28,9 @@ The last of those prints:
 | `-r`, `--remind TIME` | How long a job may keep failing before a reminder. The default is `12h`. |
 | `-t`, `--timeout TIME` | Stop the job after this long, and count that as a failure. There's no default. |
 | `--lines N` | How many of each stream's last lines go into the fingerprint. The default is 200, and with 0 only the exit status counts. |
+| `--mask PATTERN` | Hide what the pattern's wildcards match. This and the next two may be repeated. |
+| `--skip PATTERN` | Leave out each line with a match. |
+| `--keep PATTERN` | Make each match count, whatever any mask or `--skip` says. |
 | `--state FOLDER` | Where histories are kept. The default is `$XDG_STATE_HOME/hush`, or `~/.local/state/hush`. |
 
 Options go before the command. Reports go to standard output. hush exits with the job's code: 128 plus the signal if it was killed, 124 if it timed out, 126 if it couldn't start and 127 if it wasn't found. Its own codes are 2 for a wrong option, and 125 if the job succeeded but a report couldn't be printed.
@@ -48,13 +51,57 @@ A fingerprint is made of the exit status and the last lines of standard error an
 
 Other numbers, such as error codes and addresses, are kept, unless they have just the form of one of those. NOTES.md lists such cases. A failure with another fingerprint is printed as CHANGED FAILURE.
 
-By default the last 200 lines of each stream count, without the blank ones, and within its last 1 MiB. hush doesn't recognize stack traces. **A message more than 200 lines from the end needs a higher `--lines`,** or a change in it is silenced. A job whose earlier lines vary needs a lower one, or each of its failures is printed.
+By default the last 200 lines of each stream count, without the blank or skipped ones, and within its last 1 MiB. hush doesn't recognize stack traces. **A message more than 200 lines from the end needs a higher `--lines`,** or a change in it is silenced. A job whose earlier lines vary needs a lower one, or each of its failures is printed.
+
+## Saying what's noise and what's news
+
+    hush --mask 'request {word} denied' ./import   # another request id isn't news
+    hush --mask 'copied, {rest}' ./dump            # nor is dd's rate
+    hush --skip retrying ./import                  # nor is the number of retries
+    hush --keep '/tmp/{word}' ./import             # /tmp/users and /tmp/orders are two failures
+
+- `--mask` hides what its wildcards match, and not the text around them. The built-in masks still apply, and hidden parts that touch or overlap count as one.
+- `--skip` leaves out each line with a match. It doesn't use up `--lines`, and is never an incident's summary.
+- `--keep` makes the whole match count, even a date. Its line isn't skipped, and the rest of that is masked as usual.
+
+A printed failure always has the job's whole output, with nothing masked or skipped.
+
+Each pattern sees the line as it was printed, trimmed, and matches anywhere in it, from left to right, without overlapping itself. Case matters, and a gap matches any gap. Everything but these wildcards stands for itself, other braces included:
+
+| Wildcard | Matches |
+|-|-|
+| `{n}` | digits |
+| `{word}` | ASCII letters, digits, `_` and `-` |
+| `{rest}` | the rest of the line |
+
+A wildcard takes at least one character and all that it can, and gives none back. So it can't be followed directly by another, or by a character that it would take, as in `{word}-old`. hush refuses such a pattern, a blank one and a `--mask` with no wildcard, and doesn't run the job.
+
+After a change of patterns, an open incident is announced once more, and keeps its counts. Their order and repeats don't matter.
+
+## What has changed
+
+A CHANGED FAILURE starts with the counted lines that, once masked, the job's previous failure didn't have in the same stream:
+
+    CHANGED FAILURE: import
+    Ended with: exit code 1
+
+    --- new since the last failure ---
+    java.sql.SQLException: disk full
+
+    --- standard error ---
+
+It lists ten at most, standard error's first, and counts the others. The section is left out if no line is new, if all are, or if the previous failure had other patterns or was recorded by an older hush. For this the history holds a hash of each line, and an older hush takes such a history for damaged.
 
 ## What's proved, and what's tested
 
 Proved about the rules, in src/history.stet:
 - A failure is treated as new exactly if no open incident has its fingerprint, and it opens no incident but its own. A known one is silenced exactly while the last reminder, or else the first failure, is less than an interval away.
-- Each silenced failure adds one to the counts. No count is lost or doubled as it moves into a reminder or a recovery notice, and either of those takes all the counts.
+- Each silenced failure adds one to the counts. No count is lost or doubled as it moves into a reminder or a recovery notice, and either of those takes all the counts. That holds whatever the fingerprints are, so across a change of patterns too.
+- Recording a failure, silenced or not, leaves its lines' hashes in the history for the next one.
+
+Proved about lines, in src/noise.stet and src/ending.stet:
+- Given the parts of a line that are masked and kept, hiding leaves just the bytes that are kept or not masked, in order. Finding those parts, and marking where the hidden ones were, are only tested.
+- Given the previous failure's hashes, the new lines are just those with another hash, or none if that's all of them. Making the hashes, passing them on and the order of the list are only tested.
 
 Proved about saving and printing, in src/notifier.stet, unless printing itself fails:
 - A failure is printed, or else its fingerprint was open in the history that was loaded, the rules silenced it, and a history with one more count was saved. A history that was found damaged, or that couldn't be locked, read or saved, silences nothing.
@@ -75,8 +122,8 @@ Proved about the whole command, in src/main.stet:
 Where the proofs stop:
 - "Printed" means that the failure or notice went to src/report.stet. That's proved to write something, to hide no failed write, and to go through both of the job's streams. The text, the numbers in it and the bytes of the job's output are only tested.
 - "Saved" means that it went to src/store.stet. That's proved to write that history as a private file, once the disk has passed a check that it keeps modes, or to remove the file if there's nothing to remember. That check, the real modes, which folders are refused, which file a job gets, reading a history back and detecting damage are only tested. A checksum is checked on every load.
-- They take a fingerprint as given. Which lines go into it, and the default of 200, are only tested. So is masking, on examples and on generated numbers, names and dates in a fixed set of messages. It's a guess from the words on a line, and NOTES.md says where it's known to guess wrong.
-- Running the job, stopping it and capturing its output are only tested, and so is the absence of panics there and in the masks. Running out of memory isn't covered.
+- They take a fingerprint as given. Which lines go into it, the default of 200, reading and matching patterns, and that other patterns give another fingerprint, are only tested. So are the built-in masks, on examples and on generated numbers, names and dates in a fixed set of messages. They guess from the words on a line, and NOTES.md says where they're known to guess wrong.
+- Running the job, stopping it and capturing its output are only tested, and so is the absence of panics there, in the masks and in the patterns. Running out of memory isn't covered.
 - The runtime's own remarks on standard error are outside them, so scripts test the built program for those. That the library's lock says nothing during a limited wait is only tested too.
 - Each is about one run. How runs add up is tested against a model of the spec, with overlapping runs, and with simulated kills, power cuts and disk faults.
 
