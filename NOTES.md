@@ -1,7 +1,7 @@
 # Notes
 
 ## Open questions about the spec
-- **Do skipped lines use up the last 1 MiB of a stream?** Taken to, as blank lines do. So a change in a message with more than 1 MiB of skipped lines below it, in the same stream, is silenced. Looking further would mean matching all of a job's output, however long.
+- **Does a blip get its RECOVERED notice if it has silenced failures that no reminder has counted?** Taken to, since rule 2 outranks `--blip`: that notice is the only place left for the count, and it can't be put off. So a job that fails twice in the same way and then works still sends two mails. Leaving the notice out there too would need an exception to rule 2, and to SPEC.md.
 
 ## Rules that must always hold
 1. A failure that I haven't seen is printed by the run in which it happens.
@@ -18,6 +18,8 @@
 12. An incident never silences a failure that was run with other patterns, and changing them loses no count.
 13. A printed failure has the job's whole output, with nothing masked or skipped.
 14. A history holds no pattern in readable form, and no readable output but each incident's summary.
+15. The first failure after a blip is printed as NEW FAILURE, even if it's the same trouble as before.
+16. Without `--blip`, or after an outage that lasted its time or longer, I get the recovery notice.
 
 ## Other rules
 These are settled, and so are the known limits among them.
@@ -37,6 +39,11 @@ These are settled, and so are the known limits among them.
 - Printing and saving can't be one step. A notice with counts is saved before it's printed, so it's never lost. If a run is cut off around the printing, the next run prints that same notice and says that it may be a repeat.
 - A silenced run that finds a notice left by an interrupted run prints that notice. Rule 2 wins over rule 7.
 
+### Blips
+- An outage is timed to the microsecond, though a notice shows only whole seconds.
+- Its two times are those that the history recorded. So it starts again after a damaged history, and a run that can't use the history neither starts nor ends it.
+- The success that ends a blip still prints a warning about the history, or a notice that an interrupted run left.
+
 ### Patterns
 - A gap is a run of spaces and tabs. Patterns that differ only in the width of a gap are the same pattern.
 - A pattern isn't trimmed, though lines are. So "retrying " doesn't match at the end of a line.
@@ -44,6 +51,7 @@ These are settled, and so are the known limits among them.
 - With patterns, it counts where a line has a hidden part, but not how long that is or which mask hid it.
 - The job's own process number is masked wherever it appears, even in a count that happens to equal it, unless `--keep` matches it.
 - With patterns, a line that starts above a stream's last 1 MiB and ends inside it counts whole, so that a pattern can match it. One that starts more than 2 MiB from the end is seen from there on.
+- Skipped lines use up the last 1 MiB of a stream, as blank lines do. So a change in a message with more than 1 MiB of skipped lines below it, in the same stream, is silenced.
 - Going back to earlier patterns finds their incidents again, if those are still open.
 
 ### What's new since the last failure

@@ -61,7 +61,7 @@ By default the last 200 lines of each stream count, without the blank or skipped
     hush --keep '/tmp/{word}' ./import             # /tmp/users and /tmp/orders are two failures
 
 - `--mask` hides what its wildcards match, and not the text around them. The built-in masks still apply, and hidden parts that touch or overlap count as one.
-- `--skip` leaves out each line with a match. It doesn't use up `--lines`, and is never an incident's summary.
+- `--skip` leaves out each line with a match. It doesn't use up `--lines`, and is never an incident's summary. But it does use up its stream's last 1 MiB, so **a change in a message with more than 1 MiB of skipped lines below it, in the same stream, is silenced.**
 - `--keep` makes the whole match count, even a date. Its line isn't skipped, and the rest of that is masked as usual.
 
 A printed failure always has the job's whole output, with nothing masked or skipped.
