@@ -137,18 +137,31 @@ pub fn History.record_failure(
   verdict
 }
 
-// Closes every incident, and adds a recovery notice to `unsent` if there were any.
-pub fn History.record_success(edit self, now: Moment) {
+// The outage is a blip if it ends now, and leaves no count for a notice to give.
+pub spec fn ends_quietly(outage: Outage, now: Moment, blip: Duration?) -> Bool {
+  blip is some(limit)
+    and outage.since <= now
+    and now - outage.since < limit
+    and silenced_in(outage) == 0
+}
+
+// Closes every incident, and adds a recovery notice to `unsent` if the outage needs one.
+pub fn History.record_success(edit self, now: Moment, blip: Duration? = none) {
   claim @outage is none
   claim @owed() == (old self).owed()
-  claim if (old @outage) is some(outage) {
+  claim if (old @outage) is some(outage) and not ends_quietly(outage, now, blip) {
     @unsent == old @unsent + [Notice { kind: :recovery, at: now, outage }]
   } else {
     @unsent == old @unsent
   }
 
   @line_hashes.clear()
-  if @outage.take() is some(outage) { @unsent.push(Notice { kind: :recovery, at: now, outage }) }
+  outage = @outage.take() else return
+  is_blip = blip is some(limit) and 0s <= now - outage.since < limit
+
+  // Even a blip needs its notice if it has silenced failures, which nothing else would count.
+  if is_blip and outage.incidents.all(incident => incident.silenced == 0) { return }
+  @unsent.push(Notice { kind: :recovery, at: now, outage })
 }
 
 // Hands over the notices to print. Don't save the history again unless they all were.

@@ -22,6 +22,25 @@ test "a problem is announced, silenced, reminded of and cleared" {
   expect history.fail_at(80, "a") == :new
 }
 
+test "a blip is shorter than its limit, and doesn't end before it began" {
+  (length, notices) = each((-2h, 1), (-1us, 1), (0s, 0), (15m - 1us, 0), (15m, 1), (24h, 1))
+  var history = History {}
+  _ = history.fail_at(0, "a")
+  history.record_success(at(0) + length, blip: 15m)
+  expect history.take_unsent().size == notices and history == History {}
+}
+
+test "neither a changed failure nor a reminder restarts an outage" {
+  var history = History {}
+  expect history.fail_at(0, "a") == :new and history.fail_at(5, "a") == :silenced
+  expect history.fail_at(60, "a") == :reminded and history.fail_at(65, "b") == :changed
+  expect history.take_counts() == ["reminder a=1"]
+
+  (blip, notices) = each((70m, 1), (71m, 0))
+  history.record_success(at(70), blip)
+  expect history.unsent.size == notices
+}
+
 test "two problems that take turns are each announced once" {
   var history = History {}
   expect ["a", "b", "a", "b"].map(name => history.fail_at(0, name))

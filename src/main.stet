@@ -17,6 +17,7 @@ import ./store { Store }
 data Options {
   name: Name?,  // the job's name in reports and in the history (default: its command line)
   remind: Interval = 12h,  // how long a job may keep failing before a reminder
+  blip: Interval?,  // no recovery notice for a shorter outage, unless it has silenced failures
   timeout: Interval?,  // stop the job after this long, and count that as a failure
   lines: Size = 200,  // how many of each stream's last lines tell one failure from another
   mask: MaskTexts,  // hide what the wildcards {n}, {word} and {rest} match
@@ -30,6 +31,7 @@ data Options {
 Options is cli.Cli {
   name as "-n --name NAME",
   remind as "-r --remind TIME",
+  blip as "--blip TIME",
   timeout as "-t --timeout TIME",
   lines as "--lines N",
   mask as "--mask PATTERN",
@@ -121,7 +123,7 @@ fn report_run(options: Options, run: Run) fails io.Error {
   }
 
   // Only a success can close the incidents.
-  claim before notifier.report_success(_, _) { run.status is :exited(0) }
+  claim before notifier.report_success(_, _, _) { run.status is :exited(0) }
 
   var report = Report.new(options.job_name())
   folder = options.state_folder() else {
@@ -131,7 +133,9 @@ fn report_run(options: Options, run: Run) fails io.Error {
   }
 
   store = Store.new(folder, options.job_name())
-  if run.status.is_success() { return notifier.report_success(edit report, store) }
+  if run.status.is_success() {
+    return notifier.report_success(edit report, store, options.blip)
+  }
 
   context = masks.Context {
     now: Clock.now(),

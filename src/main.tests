@@ -131,6 +131,53 @@ test "trouble is printed when it's new, has changed, has lasted too long and has
   })
 }
 
+test "a blip gets no recovery notice, then or later, and the next failure is new" {
+  with_tool(() => {
+    announced =
+      "NEW FAILURE: backup\nEnded with: exit code 1\n\n--- standard error ---\nlink down\n"
+    expect run_backup(1, "link down", "--blip 1h") == announced
+    expect run_backup(0, options: "--blip 1h") == ""
+    expect run_backup(1, "link down") == announced
+    set_time(5m)
+    expect run_backup(3, "no route", "--blip 1ms")
+      == "CHANGED FAILURE: backup\nEnded with: exit code 3\n\n--- standard error ---\nno route\n"
+    expect run_backup(0, options: "--blip 15m") == ""
+    expect io.list_names(state_folder).all(name => name.ends_with(".lock"))
+    expect run_backup(0) == ""
+  })
+}
+
+test "only the --blip of the run that succeeds matters" {
+  with_tool(() => {
+    expect run_backup(1, options: each("", "--blip 1m", "--blip 1h")).starts_with("NEW FAILURE")
+    set_time(5m)
+    (options, is_blip) = each(("", false), ("--blip 1m", false), ("--blip 1h", true))
+    printed = run_backup(0, options: options)
+    expect if is_blip { printed == "" } else { printed.starts_with("RECOVERED") }
+  })
+}
+
+test "a blip keeps its notice if it has silenced failures to count" {
+  with_tool(() => {
+    expect run_backup(1, "link down") != ""
+    for options in ["--blip 1h", "--blip 1ms", ""] {
+      expect run_backup(1, "link down", options) == ""
+    }
+
+    expect run_backup(1, "no route") != ""
+    printed = run_backup(0, options: "--blip 1h")
+    expect printed.starts_with("RECOVERED") and counted_in(printed) == 3
+    expect run_backup(1, "link down").starts_with("NEW FAILURE")
+  })
+}
+
+test "--help lists --blip, and a wrong time is refused by that name" {
+  with_tool(() => {
+    expect run_command("--help").stdout.contains("--blip TIME")
+    expect_refusal("--blip", each("0s", "soon", "", "-5m"))
+  })
+}
+
 test "each name, command line and state folder has its own history" {
   with_tool(() => {
     backup_ends(1)

@@ -4,7 +4,7 @@
 // - A notice with counts is saved before it's printed, and is removed afterward. At worst the next
 //   run prints the same notice, and its counts never go into a second one.
 import ./ending { Ending }
-import ./history { History, Notice, Outage, Verdict, silenced_in }
+import ./history { History, Notice, Outage, Verdict, ends_quietly, silenced_in }
 import ./job { Run }
 import ./report { Headline, Report }
 import ./store { Store, Unusable }
@@ -49,6 +49,11 @@ pub spec fn has_printing_failed() -> Bool {
 
 spec fn is_recovery_from(notice: Notice, outage: Outage) -> Bool {
   notice.kind is :recovery and notice.outage == outage
+}
+
+// The outage needs no notice, by the clock that this run read.
+spec fn has_ended_quietly(outage: Outage, blip: Duration?) -> Bool {
+  any Clock.now() returned now { ends_quietly(outage, now, blip) }
 }
 
 // No reminder is due by the clock that this run read.
@@ -146,7 +151,7 @@ pub fn report_failure(
   }
 }
 
-pub fn report_success(edit report: Report, store: Store) {
+pub fn report_success(edit report: Report, store: Store, blip: Duration?) {
   // If there's a history, it's loaded, and nothing is left open or unsent in it.
   claim if succeeds and not has_store_failed() {
     Store.exists returned false
@@ -156,20 +161,21 @@ pub fn report_success(edit report: Report, store: Store) {
         and saved.unsent.is_empty())
   }
 
-  // An outage that was open gets its recovery notice, with all of its counts.
+  // An outage that was open gets its recovery notice, with all of its counts, unless it's a blip
+  // that has none.
   claim if succeeds and not has_store_failed() {
     after Store.load(_) returned some(loaded) {
-      if loaded.outage is some(outage) {
+      if loaded.outage is some(outage) and not has_ended_quietly(outage, blip) {
         any Report.print_notice(_, notice, _) returned _ { is_recovery_from(notice, outage) }
       }
     }
   }
 
-  // Wherever the run is cut off, the outage is still in the file or its recovery has been printed.
+  // Wherever the run is cut off, that outage is still in the file or its recovery has been printed.
   claim before Store.save(_, saved) {
     Store.load returned _
       and every Store.load(_) returned loaded {
-        if loaded?.outage is some(outage) {
+        if loaded?.outage is some(outage) and not has_ended_quietly(outage, blip) {
           (any notice in saved.unsent { is_recovery_from(notice, outage) })
             or any Report.print_notice(_, notice, _) returned _ { is_recovery_from(notice, outage) }
         }
@@ -185,7 +191,7 @@ pub fn report_success(edit report: Report, store: Store) {
     if not store.exists() { return }  // A healthy job writes nothing to the disk.
     _lock = store.lock()
     var history = resume(edit report, store)
-    history.record_success(Clock.now())
+    history.record_success(Clock.now(), blip)
     save_and_print_notices(edit report, store, history)
   } catch Unusable(e) {
     report.print_warning("The job succeeded, but its history can't be used: {e.reason}")
