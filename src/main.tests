@@ -730,27 +730,36 @@ test "a reminder that's due as such a failure is announced has the older history
 type Problem = disk | network | password
 type Step = fail_with(Problem) | succeed | pass_time(twenty_minutes: u8)
 
+table Blip | option: Str  | minutes: Int {
+  unset    | ""           | 0
+  short    | "--blip 20m" | 20
+  long     | "--blip 2h"  | 120
+}
+
 // The model knows only what an administrator would: what was printed, and when.
-test "any series of runs is reported as the spec says" (steps: List<Step>) {
+test "any series of runs is reported as the spec says" (steps: List<(Step, Blip)>) {
   with_tool(() => {
     var minutes = 0, uncounted = 0
-    var reminded_at: Int? = none, last_seen = Map<Problem, Int>()
-    for index, step in steps[..] + [:succeed] {
+    var since: Int? = none, reminded_at: Int? = none, last_seen = Map<Problem, Int>()
+    for index, (step, blip) in steps[..] + [(:succeed, :unset)] {
+      options = "--remind 50m {blip.option}"
       match step {
         :pass_time(amount) => {
-          minutes += Int(amount % 4) * 20
-          set_time(1m * minutes)
+          passed = Int(amount % 4) * 20
+          minutes += passed
+          move_clock(1m * passed)  // set_time would set the clock back by what the runs took.
         }
         :succeed => {
-          printed = run_backup(0, options: "--remind 50m")
-          expect if reminded_at is none { printed == "" } else { printed.starts_with("RECOVERED") }
+          printed = run_backup(0, options: options)
+          has_notice = since is some(then) and (minutes - then >= blip.minutes or uncounted > 0)
+          expect if has_notice { printed.starts_with("RECOVERED") } else { printed == "" }
           expect counted_in(printed) == uncounted
-          (uncounted, reminded_at) = (0, none)
+          (uncounted, since, reminded_at) = (0, none, none)
           last_seen.clear()
         }
         :fail_with(problem) => {
           message = "{Clock.now()} backup[{100 + index}]: {problem.name} /tmp/x{index}\n"
-          printed = run_backup(1, message, "--remind 50m")
+          printed = run_backup(1, message, options)
           is_new = not last_seen.has(problem)
           is_due = reminded_at is some(then) and minutes - then >= 50
           expect printed.contains("FAILURE: backup") == is_new
@@ -764,6 +773,7 @@ test "any series of runs is reported as the spec says" (steps: List<Step>) {
             last_seen.retain((_, then) => minutes - then < 50)
           }
 
+          if since is none { since = minutes }
           if is_due or reminded_at is none { reminded_at = minutes }
           if printed == "" { uncounted += 1 }
         }
@@ -819,6 +829,52 @@ test "whatever fails during a run, no count is lost or given in two notices" (tu
 
     expect counted_in(printed) == silenced
       or (was_cut_off and turn is :repeat and counted_in(printed) == silenced + 1)
+  })
+}
+
+test "whatever fails as a blip ends, the next failure is new unless the run showed trouble" {
+  set_time_limit(120s)  // --thorough runs it again for each fault.
+  with_tool(() => {
+    _ = run_backup(1, "disk full")
+    since = Clock.now()
+    set_time(5m)
+    backup_ends(0)
+    result = simulate(() => run_command("--blip 1h backup"))
+
+    // The date may jump, or the job hang, and then it's no blip.
+    is_blip = 0s <= Clock.now() - since < 1h
+    expect if is_blip {
+      not result.stdout.contains("RECOVERED")
+    } else {
+      result != CommandResult {}
+    }
+
+    next = run_backup(1, "disk full")
+    expect not next.contains("RECOVERED")
+    if result == CommandResult {} { expect next.starts_with("NEW FAILURE") }
+  })
+}
+
+test "a blip that ends among overlapping failures loses no count" {
+  with_tool(() => {
+    _ = run_backup(1, "disk full")
+    Exec.register("fixed", Script {})
+    commands = ["backup", "--name backup --blip 1h fixed", "backup"]
+    results = simulate(only: [], () => tasks.map_index(3, i => run_command(commands[i])))
+    silenced = results.count(result => result.exit_code == 1 and result.stdout == "")
+    expect counted_in(results[1].stdout) + counted_in(run_backup(0, options: "--blip 1h"))
+      == silenced
+  })
+}
+
+test "the success that ends a blip still prints a reminder that nobody could read" {
+  with_tool(() => {
+    expect run_backup(1, "disk full") != "" and run_backup(1, "disk full") == ""
+    set_time(13h)
+    expect run_without_reader() == 1
+    printed = run_backup(0, options: "--blip 24h")
+    expect printed.starts_with("STILL FAILING") and counted_in(printed) == 1
+    expect not printed.contains("RECOVERED") and run_backup(0) == ""
   })
 }
 
