@@ -122,8 +122,10 @@ fn report_run(options: Options, run: Run) fails io.Error {
       }
   }
 
-  // Only a success can close the incidents.
-  claim before notifier.report_success(_, _, _) { run.status is :exited(0) }
+  // Only a success can close the incidents, and it's judged by its own --blip.
+  claim before notifier.report_success(_, _, blip) {
+    run.status is :exited(0) and blip == options.blip
+  }
 
   var report = Report.new(options.job_name())
   folder = options.state_folder() else {

@@ -32,14 +32,17 @@ pub spec fn is_printed_or_counted(run: Run) -> Bool {
       and not has_history_trouble())
 }
 
-// There's a failure that isn't silenced, a recovery, a notice that an interrupted run left, or
-// trouble with the history.
+// There's a failure that isn't silenced, a recovery that needs a notice, a notice that an
+// interrupted run left, or trouble with the history.
 pub spec fn has_news() -> Bool {
   History.record_failure returned :new | :changed | :reminded
     or has_history_trouble()
     or any Store.load(_) returned some(loaded) {
       not loaded.unsent.is_empty()
-        or (loaded.outage is not none and History.record_success returned _)
+        or (loaded.outage is some(outage)
+          and any History.record_success(_, now, blip) returned _ {
+            not ends_quietly(outage, now, blip)
+          })
     }
 }
 
@@ -180,6 +183,21 @@ pub fn report_success(edit report: Report, store: Store, blip: Duration?) {
             or any Report.print_notice(_, notice, _) returned _ { is_recovery_from(notice, outage) }
         }
       }
+  }
+
+  // Whatever the clock or `blip` says, no silenced failure goes uncounted.
+  claim if succeeds and not has_store_failed() {
+    after Store.load(_) returned some(loaded) {
+      loaded.uncounted() == 0
+        or any Report.print_notice(_, notice, _) returned _ {
+          silenced_in(notice.outage) == loaded.uncounted()
+        }
+    }
+  }
+
+  // The rules are given this `blip`, and the time by the clock.
+  claim before History.record_success(_, at, limit) {
+    limit == blip and any Clock.now() returned now { at == now }
   }
 
   // There's a warning exactly if the history is damaged or can't be used.
