@@ -33,6 +33,16 @@ expect_text 'RECOVERED: ./job'
 hush_exits 0 ./job
 expect_silence
 
+# A blip ends in silence, and a longer outage doesn't.
+hush_exits 1 --name link false
+hush_exits 0 --name link --blip 1h true
+expect_silence
+hush_exits 1 --name link false
+expect_text 'NEW FAILURE: link'
+sleep 1
+hush_exits 0 --name link --blip 1s true
+expect_text 'RECOVERED: link'
+
 for run in $(seq 20); do "$PROGRAM" --name overlap false > "overlap.$run" & done
 wait
 [ "$(cat overlap.* | grep -c FAIL)" = 1 ] || fail "expected one report, but got: $(cat overlap.*)"
