@@ -26,6 +26,7 @@ The last of those prints:
 |-|-|
 | `-n`, `--name NAME` | The job's name in reports and in the history. The default is its command line, so give a name if that changes from run to run, has a password in it, or is shared by two jobs. |
 | `-r`, `--remind TIME` | How long a job may keep failing before a reminder. The default is `12h`. |
+| `--blip TIME` | Leave out the recovery notice after an outage that's shorter than this, unless it has silenced failures to count. There's no default. |
 | `-t`, `--timeout TIME` | Stop the job after this long, and count that as a failure. There's no default. |
 | `--lines N` | How many of each stream's last lines go into the fingerprint. The default is 200, and with 0 only the exit status counts. |
 | `--mask PATTERN` | Hide what the pattern's wildcards match. This and the next two may be repeated. |
@@ -34,6 +35,16 @@ The last of those prints:
 | `--state FOLDER` | Where histories are kept. The default is `$XDG_STATE_HOME/hush`, or `~/.local/state/hush`. |
 
 Options go before the command. Reports go to standard output. hush exits with the job's code: 128 plus the signal if it was killed, 124 if it timed out, 126 if it couldn't start and 127 if it wasn't found. Its own codes are 2 for a wrong option, and 125 if the job succeeded but a report couldn't be printed.
+
+## No all-clear for a blip
+
+    */5 * * * * /path/to/out/hush --name sync --blip 15m /usr/local/bin/sync-files
+
+If this job fails at 06:00 and works at 06:05, you get NEW FAILURE and no RECOVERED. Its next failure is a NEW FAILURE again, even if it's the same trouble.
+
+An outage lasts from the first failure to the success that ends it, and is a blip if that's less than the `--blip` of the run that succeeds. One that lasted that long or longer gets its notice, and so does one that seems to end before it began.
+
+**A blip still gets its notice if it has silenced failures that no reminder has counted,** since you'd never hear of them otherwise. So if the job fails in the same way at 06:00 and 06:05, and works at 06:10, you get RECOVERED, with 1 silenced.
 
 ## The history folder
 
@@ -97,6 +108,7 @@ It lists ten at most, standard error's first, and counts the others. The section
 Proved about the rules, in src/history.stet:
 - A failure is treated as new exactly if no open incident has its fingerprint, and it opens no incident but its own. A known one is silenced exactly while the last reminder, or else the first failure, is less than an interval away.
 - Each silenced failure adds one to the counts. No count is lost or doubled as it moves into a reminder or a recovery notice, and either of those takes all the counts. That holds whatever the fingerprints are, so across a change of patterns too.
+- A success closes every incident. It makes a recovery notice exactly if there was an outage, other than a blip with nothing to count.
 - Recording a failure, silenced or not, leaves its lines' hashes in the history for the next one.
 
 Proved about lines, in src/noise.stet and src/ending.stet:
@@ -106,18 +118,18 @@ Proved about lines, in src/noise.stet and src/ending.stet:
 Proved about saving and printing, in src/notifier.stet, unless printing itself fails:
 - A failure is printed, or else its fingerprint was open in the history that was loaded, the rules silenced it, and a history with one more count was saved. A history that was found damaged, or that couldn't be locked, read or saved, silences nothing.
 - If the history can be used, a failure prints any reminder that's due, with all the counts, and none of them stays in the history. With no reminder due, they all stay. A notice that an earlier run left is printed when the history is loaded.
-- If the history can be used, a success after a failure prints a recovery notice with that outage's counts, and leaves nothing open. A success prints a warning exactly if the history is damaged or can't be used.
+- If the history can be used, a success after a failure prints a recovery notice with that outage's counts, unless it's a blip with nothing to count. Either way it leaves nothing open, and no silenced failure uncounted. A success prints a warning exactly if the history is damaged or can't be used.
 
 Proved there even for a run that's cut off:
 - A new problem isn't saved until it has been printed.
-- The step that delivers a notice saves it first, and doesn't drop it from the history until it has been printed. No save by a success drops an outage without its recovery notice.
+- The step that delivers a notice saves it first, and doesn't drop it from the history until it has been printed. No save by a success drops an outage without its recovery notice, apart from such a blip.
 - Nothing in a history can make recording or reporting a run panic.
 
 Proved about the whole command, in src/main.stet:
 - With a valid command line, the job is run once, before the history is opened.
-- Every failure is printed, or silenced and saved, or else hush says on standard error that it couldn't print. It's judged by its own ending, with the `--lines` and `--remind` that were given. Every success goes to the notifier if there's a folder for histories, and no failure is taken for one.
+- Every failure is printed, or silenced and saved, or else hush says on standard error that it couldn't print. It's judged by its own ending, with the `--lines` and `--remind` that were given. Every success goes to the notifier, with the `--blip` that was given, if there's a folder for histories, and no failure is taken for one.
 - The exit code is the job's, whatever happens to the history. The one exception is the 125 above.
-- hush writes to standard output only for `--help`, a failure that isn't silenced, a recovery, trouble with the history, or a notice that an interrupted run left. It writes to standard error only for a wrong command line, or a report that it couldn't print. So a silenced run, or a success with nothing to report, writes to neither.
+- hush writes to standard output only for `--help`, a failure that isn't silenced, a recovery that isn't from a blip with nothing to count, trouble with the history, or a notice that an interrupted run left. It writes to standard error only for a wrong command line, or a report that it couldn't print. So a silenced run, or a success with nothing to report, writes to neither.
 
 Where the proofs stop:
 - "Printed" means that the failure or notice went to src/report.stet. That's proved to write something, to hide no failed write, and to go through both of the job's streams. The text, the numbers in it and the bytes of the job's output are only tested.
