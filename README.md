@@ -105,38 +105,43 @@ It lists ten at most, standard error's first, and counts the others. The section
 
 ## What's proved, and what's tested
 
+Here a "count" is the job's total of silenced failures that no notice has given yet. A "quiet blip" is a blip whose count is zero.
+
 Proved about the rules, in src/history.stet:
-- A failure is treated as new exactly if no open incident has its fingerprint, and it opens no incident but its own. A known one is silenced exactly while the last reminder, or else the first failure, is less than an interval away.
-- Each silenced failure adds one to the counts. No count is lost or doubled as it moves into a reminder or a recovery notice, and either of those takes all the counts. That holds whatever the fingerprints are, so across a change of patterns too.
-- A success closes every incident. It makes a recovery notice exactly if there was an outage, other than a blip with nothing to count.
+- A failure is treated as new exactly if no open incident has its fingerprint, and it opens no incident but its own. A known one is silenced exactly while the last reminder, or else the first failure, is less than `--remind` from now.
+- Each silenced failure adds one to the count. A reminder or a recovery notice takes the whole count, with nothing lost or doubled. That holds whatever the fingerprints are, so across a change of patterns too.
+- A success closes every incident. It makes a recovery notice exactly if there was an outage, other than a quiet blip. It's only tested that an outage is timed from its first failure, and that no changed failure or reminder restarts it.
 - Recording a failure, silenced or not, leaves its lines' hashes in the history for the next one.
 
 Proved about lines, in src/noise.stet and src/ending.stet:
-- Given the parts of a line that are masked and kept, hiding leaves just the bytes that are kept or not masked, in order. Finding those parts, and marking where the hidden ones were, are only tested.
+- In a run with patterns, hiding the masked parts of a line leaves just the text that's kept or not masked, in order. Finding those parts and marking where they were are only tested, and so is hiding them in a run with no patterns.
 - Given the previous failure's hashes, the new lines are just those with another hash, or none if that's all of them. Making the hashes, passing them on and the order of the list are only tested.
 
 Proved about saving and printing, in src/notifier.stet, unless printing itself fails:
-- A failure is printed, or else its fingerprint was open in the history that was loaded, the rules silenced it, and a history with one more count was saved. A history that was found damaged, or that couldn't be locked, read or saved, silences nothing.
-- If the history can be used, a failure prints any reminder that's due, with all the counts, and none of them stays in the history. With no reminder due, they all stay. A notice that an earlier run left is printed when the history is loaded.
-- If the history can be used, a success after a failure prints a recovery notice with that outage's counts, unless it's a blip with nothing to count. Either way it leaves nothing open, and no silenced failure uncounted. A success prints a warning exactly if the history is damaged or can't be used.
+- A failure is printed, or else its fingerprint was open in the history that was loaded, the rules silenced it, and the history was saved with a count that's one higher. A history that was found damaged, or that couldn't be locked, read or saved, silences nothing.
+- If the history can be used, a failure prints any reminder that's due, with the whole count, which then starts again from zero. With no reminder due, none of the count is lost. A notice that an earlier run left is printed when the history is loaded.
+- If the history can be used, a success after a failure prints a recovery notice with that outage's count, unless it's a quiet blip. Either way it leaves nothing open, and no silenced failure uncounted.
+- A success prints a warning exactly if it finds the history damaged or can't use it. If it finds that there's no history, it doesn't check whether one could be saved.
 
 Proved there even for a run that's cut off:
 - A new problem isn't saved until it has been printed.
-- The step that delivers a notice saves it first, and doesn't drop it from the history until it has been printed. No save by a success drops an outage without its recovery notice, apart from such a blip.
+- A run that makes a notice saves it first, and doesn't drop it from the history until it has been printed. A success never drops an outage without its recovery notice, unless it's a quiet blip.
 - Nothing in a history can make recording or reporting a run panic.
 
 Proved about the whole command, in src/main.stet:
 - With a valid command line, the job is run once, before the history is opened.
 - Every failure is printed, or silenced and saved, or else hush says on standard error that it couldn't print. It's judged by its own ending, with the `--lines` and `--remind` that were given. Every success goes to the notifier, with the `--blip` that was given, if there's a folder for histories, and no failure is taken for one.
 - The exit code is the job's, whatever happens to the history. The one exception is the 125 above.
-- hush writes to standard output only for `--help`, a failure that isn't silenced, a recovery that isn't from a blip with nothing to count, trouble with the history, or a notice that an interrupted run left. It writes to standard error only for a wrong command line, or a report that it couldn't print. So a silenced run, or a success with nothing to report, writes to neither.
+- hush writes to standard output only for `--help`, a failure that isn't silenced, a recovery that isn't from a quiet blip, trouble with the history, or a notice that an interrupted run left. It writes to standard error only for a wrong command line, or a report that it couldn't print. So a silenced run, or a success with nothing to report, writes to neither.
 
 Where the proofs stop:
+- They take the options as given. Reading the command line, and refusing a wrong time or pattern, are only tested.
+- They cover just the total of silenced failures. Each incident's share of it, and the numbers of failures "in all", are only tested.
 - "Printed" means that the failure or notice went to src/report.stet. That's proved to write something, to hide no failed write, and to go through both of the job's streams. The text, the numbers in it and the bytes of the job's output are only tested.
-- "Saved" means that it went to src/store.stet. That's proved to write that history as a private file, once the disk has passed a check that it keeps modes, or to remove the file if there's nothing to remember. That check, the real modes, which folders are refused, which file a job gets, reading a history back and detecting damage are only tested. A checksum is checked on every load.
-- They take a fingerprint as given. Which lines go into it, the default of 200, reading and matching patterns, and that other patterns give another fingerprint, are only tested. So are the built-in masks, on examples and on generated numbers, names and dates in a fixed set of messages. They guess from the words on a line, and NOTES.md says where they're known to guess wrong.
-- Running the job, stopping it and capturing its output are only tested, and so is the absence of panics there, in the masks and in the patterns. Running out of memory isn't covered.
+- "Saved" means that it went to src/store.stet. That's proved to write that history as a private file, once the disk has passed a check that it keeps modes, or to remove the file if there's nothing to remember. That check, the real modes, which folders are refused, which file a job gets, finding that file, reading it back and detecting damage are only tested. A checksum is checked on every load.
+- They take a fingerprint as given. Which lines go into it, the default of 200, reading and matching patterns, and that other patterns give another fingerprint, are only tested. So are the built-in masks, on examples and on generated numbers, names and dates in a fixed set of messages. They guess from the words on a line, and NOTES.md and REVIEWS.md say where they're known to guess wrong.
+- Running the job with its arguments, stopping it at `--timeout`, and capturing its output and how it ended are only tested, and so is the absence of panics there, in the masks and in the patterns. Running out of memory isn't covered.
 - The runtime's own remarks on standard error are outside them, so scripts test the built program for those. That the library's lock says nothing during a limited wait is only tested too.
-- Each is about one run. How runs add up is tested against a model of the spec, with overlapping runs, and with simulated kills, power cuts and disk faults.
+- Each proof is about one run. How runs add up is tested against a model of the spec, with overlapping runs, and with simulated kills, power cuts and disk faults.
 
 A job that printed 2 GB was reported in 4 s, with 14 MB of memory.
