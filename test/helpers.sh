@@ -25,3 +25,12 @@ expect_text() {
 expect_silence() {
   [ ! -s out ] && [ ! -s err ] || fail "expected silence, but got: $(cat out err)"
 }
+
+# Tries a command until it succeeds, for up to 30 s.
+eventually() {
+  for _ in $(seq 300); do
+    "$@" && return
+    sleep 0.1
+  done
+  return 1
+}

@@ -37,6 +37,11 @@ state=$(cut -d' ' -f3 "/proc/$(cat daemon)/stat")
 kill "$(cat daemon)"
 [ "$state" = S ] || fail "the daemon's state was $state"
 
+# It can still write once hush has gone.
+hush_exits 0 sh -c '(sleep 3; echo log; touch ok) &'
+expect_silence
+eventually test -e ok || fail "the daemon died as it wrote"
+
 # A timeout stops the commands that a script started, too.
 hush_exits 124 --timeout 1s sh -c 'sleep 60 & echo $! > child; wait'
 expect_text 'timed out'
