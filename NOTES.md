@@ -20,6 +20,7 @@
 14. A history holds no pattern in readable form, and no readable output but each incident's summary.
 15. The first failure after a blip is printed as NEW FAILURE, even if it's the same trouble as before.
 16. Without `--blip`, or after an outage that lasted its time or longer, I get the recovery notice.
+17. A process that my job leaves behind is never killed or blocked for writing to its output.
 
 ## Other rules
 These are settled, and so are the known limits among them.
@@ -86,5 +87,5 @@ These are settled, and so are the known limits among them.
 ### Running the job
 - The job gets hush's input, descriptors and variables, apart from most that begin with `STET_`. It runs in its own session, so it can't prompt on /dev/tty.
 - SIGTERM, SIGINT, SIGHUP and SIGQUIT are passed on to the job's process group. If a job times out, that group gets SIGTERM and SIGCONT, and whatever is left of it 10 s later gets SIGKILL. A job that ends in time has nothing killed.
-- Output is read for 2 s after the job exits. A process that it left behind keeps running, but can't write to those streams after that.
+- Rule 17 needs a reader for each stream that's still open when hush stops reading. There's none if hush is killed before then, if /bin/sh or `cat` can't be started, or if something kills that `cat`. hush says nothing of that.
 - Output beyond 4 MiB goes to an unnamed file in `$TMPDIR` or /tmp. If that can't be written or can't be private, it stays in memory.

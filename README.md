@@ -46,6 +46,10 @@ An outage lasts from the first failure to the success that ends it, and is a bli
 
 **A blip still gets its notice if it has silenced failures that no reminder has counted,** since you'd never hear of them otherwise. So if the job fails in the same way at 06:00 and 06:05, and works at 06:10, you get RECOVERED, with 1 silenced.
 
+## A job that starts a daemon
+
+hush reads a job's output for up to 2 s after the job exits, and then reports. A process that the job left behind can go on writing to either stream, and what it writes is thrown away. For that, hush leaves a `cat` running for each stream that's still open, which ends when the stream is closed. It doesn't hold up cron's mail.
+
 ## The history folder
 
 A folder that hush makes has mode 700, and the files that it writes have mode 600. A folder that already exists keeps its mode, and hush says nothing about it. **Anyone who can write to the folder can tamper with the histories,** and so silence a failure or lose its counts. Anyone who can list it sees the files' names, which are hashes of the jobs' names.
@@ -140,7 +144,7 @@ Where the proofs stop:
 - "Printed" means that the failure or notice went to src/report.stet. That's proved to write something, to hide no failed write, and to go through both of the job's streams. The text, the numbers in it and the bytes of the job's output are only tested.
 - "Saved" means that it went to src/store.stet. That's proved to write that history as a private file, once the disk has passed a check that it keeps modes, or to remove the file if there's nothing to remember. That check, the real modes, which folders are refused, which file a job gets, finding that file, reading it back and detecting damage are only tested. A checksum is checked on every load.
 - They take a fingerprint as given. Which lines go into it, the default of 200, reading and matching patterns, and that other patterns give another fingerprint, are only tested. So are the built-in masks, on examples and on generated numbers, names and dates in a fixed set of messages. They guess from the words on a line, and NOTES.md and REVIEWS.md say where they're known to guess wrong.
-- Running the job with its arguments, stopping it at `--timeout`, and capturing its output and how it ended are only tested, and so is the absence of panics there, in the masks and in the patterns. Running out of memory isn't covered.
+- Running the job with its arguments, stopping it at `--timeout`, capturing its output and how it ended, and letting what it leaves behind write are only tested, and so is the absence of panics there, in the masks and in the patterns. Running out of memory isn't covered.
 - The runtime's own remarks on standard error are outside them, so scripts test the built program for those. That the library's lock says nothing during a limited wait is only tested too.
 - Each proof is about one run. How runs add up is tested against a model of the spec, with overlapping runs, and with simulated kills, power cuts and disk faults.
 

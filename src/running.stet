@@ -45,8 +45,31 @@ pub fn Running.new(take child: exec.Child) -> Running {
   Running { child, pid, stdout, stderr }
 }
 
-// Returns what was written to standard output and to standard error.
-pub fn Running.into_output(take self) -> (Capture, Capture) { (@stdout.capture, @stderr.capture) }
+// Returns what was written to standard output and to standard error. Whatever is written to them
+// later is thrown away.
+pub fn Running.into_output(take self) -> (Capture, Capture) {
+  for pipe in [@stdout.pipe, @stderr.pipe] {
+    if pipe is some(open) { drain(open) }
+  }
+
+  (@stdout.capture, @stderr.capture)
+}
+
+// A process that writes to a pipe with no reader is killed. So this hands the pipe to a `cat`,
+// which outlives hush, and ends when the last writer has closed it.
+fn drain(pipe: net.ConnId) {
+  // It mustn't keep a disk from being unmounted, and a crontab's PATH may not lead to it.
+  script: Text = "cd /; PATH=/usr/bin:/bin:$PATH; exec cat"
+  options = exec.Start {
+    input: :conn(pipe),
+    output: :discard,
+    error: :discard,
+    group: :new_session,  // A signal to hush's group or terminal mustn't reach it.
+  }
+
+  // If it can't start, the pipe closes, since hush mustn't wait for a daemon.
+  _ = exec.start_detached(exec.any_program("/bin/sh", ["-c", script]), options)
+}
 
 // Reads output and passes on signals, until the goal is reached or the time is up.
 pub fn Running.follow_until(edit self, goal: Goal, limit: Duration, signals: sockets.SignalQueue) {
