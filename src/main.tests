@@ -332,6 +332,30 @@ test "a failure is silenced though its columns are padded with another number of
   })
 }
 
+// Returns what's printed for the second of two failures.
+fn report_after(first: Str, second: Str) -> Text {
+  expect run_backup(1, first).starts_with("NEW FAILURE")
+  run_backup(1, second)
+}
+
+test "a failure about another file or table is printed" {
+  (first, second) = each(
+    ("no /tmp/db1-2027-01-06.sql", "no /tmp/db2-2027-01-06.sql"),
+    ("cannot stat '/tmp/users-*.csv'", "cannot stat '/tmp/orders-*.csv'"),
+    ("no /tmp/alice@example.com.eml", "no /tmp/bob@example.com.eml"),
+    ("no /tmp/données.csv", "no /tmp/années.csv"),
+    ("no table analytics.tmp.customers", "no table analytics.tmp.orders"),
+    ("host db1.tmp.example.com down", "host web7.tmp.example.com down"),
+  )
+  with_tool(() => {
+    printed = report_after(
+      "{first}\nwrote /tmp/db3-2027-01-06.sql\nwrote /srv/data.tmp.x7GqLw and /tmp/dumpGq7xPb",
+      "{second}\nwrote /tmp/db3-2027-01-07.sql\nwrote /srv/data.tmp.R4kZp9 and /tmp/dumpZk4mRt",
+    )
+    expect printed.starts_with("CHANGED FAILURE") and listed_as_new(printed) == [second]
+  })
+}
+
 test "a failure is silenced if only what --mask hides has changed" {
   with_tool(() => {
     options = `--mask 'request {word} denied' --mask '-{n} rows'`
