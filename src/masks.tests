@@ -406,6 +406,96 @@ test "a name with a date in it loses only the date" (word: Word, seconds: u32) {
   }
 }
 
+// Each is a kept name, cut at a place before its extension. @ is a word.
+const cut_names: List<(Text, Text)> = [
+  ("/tmp/@", ".csv"),
+  ("/tmp/@1", ".sql"),
+  ("/tmp/@", "12.tar.gz"),
+  ("/tmp/", "U@.csv"),
+  ("/var/tmp/U", "@2.parquet"),
+  ("/scratch/@_12", ".csv"),
+  ("/srv/app/tmp/@1", ""),
+  ("/srv/app/tmp/@1", ".log"),
+  ("/srv/@1", ".csv.tmp"),
+  ("/srv/@", "1.csv.tmp"),
+  ("tmp.customers", ""),
+  ("tmp_order1", ".csv"),
+  ("tmpl_headers", ".html"),
+]
+
+test "any kept name stays kept with a *, an @ or an accented letter" (word: Word) {
+  // The last two are an e with its accent apart, and Latin-1's é.
+  additions = ["*", "-*", "_*", "@", "@host", "é", "É", "ñ", "ệ", "e\u{301}"].map(
+    text => copy text.bytes
+  ) + [[0xe9]]
+  for (start, end) in cut_names {
+    for addition in additions {
+      line = concat([start.replace("@", spelled(word)), addition, end.replace("@", spelled(word))])
+      expect mask(line, example) == line
+    }
+  }
+}
+
+test "a kept name stays kept with an address, or with several additions" (word: Word) {
+  for rest in [
+    "1@example.com.eml", "@mail.example.org.eml", "1-*-é*.csv.", "1_#_*.sql", "é-#.csv",
+  ] {
+    line = "/tmp/{spelled(word)}{rest}"
+    expect masked(line.replace("#", "2027-01-06T06:06:11")) == line.replace("#", "<date>")
+  }
+}
+
+test "any kept name loses only the date that's added to it" (word: Word, ms: Millis) {
+  for format in ["%Y-%m-%d", "%Y%m%d", "%Y%m%dT%H%M%S", "%Y-%m-%d_%H:%M:%S"] {
+    date = formatted(Moment.from_ms(ms), format)
+    for (start, end) in cut_names {
+      // A date in the middle of a word would run into what follows it.
+      if end.starts_with("1") or end.starts_with("@") { continue }
+      for addition in if start.ends_with("/") { ["#-", "#_"] } else { ["-#", "_#"] } {
+        line = "{start}{addition}{end}".replace("@", spelled(word))
+        expect masked(line.replace("#", date)) == line.replace("#", "<date>")
+      }
+    }
+  }
+}
+
+test "a random name is still masked with such an addition" (number: u16) {
+  name = "xQ{number.hex(4)}"
+  for start in ["/tmp/{name}", "/srv/app/tmp/{name}", "/srv/tmp.{name}", "/srv/data.tmp.{name}"] {
+    lead = "{start.cut_last('/').0}/<temp>"
+    expect masked("{start}-2027-01-06.sql") == lead
+    for rest in ["*.csv", "@example.com.eml", "é.csv"] {
+      expect masked(start + rest) == lead + rest
+    }
+  }
+}
+
+test "a word in /tmp is still masked if no extension follows its addition" {
+  rest = each("*", "*.Gq7xPb", "@host", "ées", "ées.", "’.csv", " é.csv", "*/a.csv")
+  expect masked("/tmp/users{rest}") == "/tmp/<temp>{rest}"
+}
+
+test "any plain name with .tmp. and words after it is kept, outside temporary folders" (
+  first: Word,
+  second: Word,
+) {
+  (a, b) = (spelled(first), spelled(second))
+  for lead in [a, "{a}7", "U{a}", "{a}.csv", "prod.{a}"] {
+    for rest in [b, "{b}.example.com", "old_{b}", "{b}."] {
+      for folder in ["", "/srv/"] {
+        expect masked("no {folder}{lead}.tmp.{rest}") == "no {folder}{lead}.tmp.{rest}"
+      }
+    }
+
+    expect masked("/tmp/{lead}.tmp.{b}_rows") == "/tmp/<temp>"
+    for rest in ["{b}12", "{b}Q", "Q{b}", "812", "{b}.x7GqLw"] {
+      expect masked("no {lead}.tmp.{rest}") == "no <temp>"
+    }
+  }
+
+  for lead in ["{a}.812", "{a}Q", "tmpabcdefgh"] { expect masked("{lead}.tmp.{b}") == "<temp>" }
+}
+
 expect masked("table tmp_invoice and tmp.customers") == "table tmp_invoice and tmp.customers"
 expect masked("writing /tmp/x7Gq...failed") == "writing /tmp/<temp>...failed"
 expect masked("‘/tmp/dumpabcdef’ file:///tmp/tmp_abcdefg.csv") == "‘/tmp/<temp>’ file:///tmp/<temp>"
