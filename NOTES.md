@@ -67,6 +67,9 @@ These are settled, and so are the known limits among them.
 - **Temporary names** can't always be told from one line, so rules 1 and 5 pull against each other.
   - A name that counts as temporary is masked whole. So /tmp/users and /tmp/orders, which have no extension, are the same failure, and so are users.812.tmp and orders.812.tmp, and /tmp/db1_users.sql and /tmp/db1_orders.sql.
   - A name that looks chosen is kept. About 1 in 100 names from a template such as /tmp/dumpXXXXXX.sql or /srv/tmp/dumpXXXXXX look so by chance, and are printed as a changed failure. So do as many of sed's and rsync's copies.
+  - Where a name goes on past a `*`, an `@` or a letter that isn't ASCII, only what's before that can be masked, and it's judged with the whole name's extension. So /tmp/alice@mail.example.org.eml is kept, and /tmp/john.smith@example.com.eml loses john.smith.
+  - A Unix time isn't taken for a name's date, nor `\303\251` for an accented letter. So /tmp/users-1799215570.csv is masked whole.
+  - Any folder named tmp counts as temporary for a name with `.tmp.` in it. So /srv/app/tmp/analytics.tmp.orders is masked.
   - Any other random name outside those folders, or further down in them, is kept. So /tmp/app/job.Gq7xPb is new on every run.
 - **The number after "process"** is taken for a process number unless the line shows otherwise: "process" is in a path, follows a word such as "to" or "cannot", or ends a phrase with a colon, or the number starts a longer word or is followed by a plural. So "batch process 17 failed" and "batch process 18 failed" are the same failure, and "stuck process: 812" is new with each number.
 - **A number in brackets** is a process number only with three digits or more and a colon after it, and straight after a name or a time, which may be in square brackets with no words before it. So "rows[812]: bad" and "rows[813]: bad" are the same failure, as are "[06:06:11] [500]: no" and "[06:06:11] [401]: no", with or without the time's brackets. "backup [812]: no", "[INFO 06:06:11] [812]: no" and PostgreSQL's "06:06:11 UTC [812] ERROR" are new with each number. So are the bare numbers in nginx's "812#812:", in Ruby's and glog's log lines, and in job.812.lock.

@@ -64,6 +64,12 @@ A fingerprint is made of the exit status and the last lines of standard error an
 - **Process numbers:** the job's own, and those that the line marks, as in `sshd[812]:`, `[06:06:11] [812]:`, `pid=812`, `(node:812)`, `process 812 died` and `812 Killed`. The numbers in `failed to process 17 records`, `/api/process 500` and `exit code of child process: 2` are kept.
 - **Temporary names,** such as `tmp.Gq7xPb2LwA` and `data.812.tmp`, and a name directly in /tmp, /var/tmp, /dev/shm or `$TMPDIR`, unless it's as plain as `users.csv`, `Shard2.parquet` or `users-2027-01-06.csv`. In any other folder named tmp, such as /srv/app/tmp, a bare word such as `cache` is kept too. The copies that sed and rsync write beside a file, such as `sedGq7xPb` and `.users.csv.Gq7xPb`, lose their random part.
 
+A name that's kept stays kept with a date, a `*`, an `@` or an accented letter added before its extension, as in `/tmp/db1-2027-01-06.sql` and `/tmp/users-*.csv`. Only the date is masked. Outside temporary folders, a plain name followed by `.tmp.` and only lower-case words is kept, as `analytics.tmp.orders` is. **Names are a guess,** with these limits:
+
+- A space ends a name. So `/tmp/sales report.csv` and `/tmp/payroll report.csv` are the same failure.
+- "tmp" and eight more characters is masked anywhere. So `tmpl_header` and `tmpl_footer` are the same failure.
+- A random part may look like a word, as in `data.tmp.qhzvkd`, and is then news.
+
 Other numbers, such as error codes and addresses, are kept, unless they have just the form of one of those. NOTES.md lists such cases. A failure with another fingerprint is printed as CHANGED FAILURE.
 
 By default the last 200 lines of each stream count, without the blank or skipped ones, and within its last 1 MiB. hush doesn't recognize stack traces. **A message more than 200 lines from the end needs a higher `--lines`,** or a change in it is silenced. A job whose earlier lines vary needs a lower one, or each of its failures is printed.

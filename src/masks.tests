@@ -475,6 +475,8 @@ test "a word in /tmp is still masked if no extension follows its addition" {
   expect masked("/tmp/users{rest}") == "/tmp/<temp>{rest}"
 }
 
+expect masked("café.tmp.orders /srv/.tmp.abcdef") == "café.tmp.orders /srv/<temp>"
+
 test "any plain name with .tmp. and words after it is kept, outside temporary folders" (
   first: Word,
   second: Word,

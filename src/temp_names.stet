@@ -1,4 +1,5 @@
 // Finds the names of temporary files in a line of a job's output.
+import unicode
 import ./dates
 
 const usual_folders: List<Text> = ["/tmp", "/var/tmp", "/dev/shm"]
@@ -30,14 +31,19 @@ pub fn temp_name_end(line: [u8], at: Size, temp_folder: Str?) -> Size? {
   folder = folder_before(line[..at], temp_folder)
   if folder is :other and not word.contains("tmp") { return none }
 
-  (name, end) = read_name(line, at)
-  is_temporary = match folder {
+  (pieces, end) = read_name(line, at)
+  is_masked = end > at
+    and is_temporary(pieces.join(""), folder)
+    and is_temporary(without_additions(line, at, folder), folder)
+  if is_masked { end } else { none }
+}
+
+fn is_temporary(name: [u8], folder: Folder) -> Bool {
+  match folder {
     :temporary => part_after_tmp(name) is not none or not is_plain(name)
     :namesake => is_marked_temporary(name) or not (is_plain(name) or is_words(name))
     :other => is_marked_temporary(name)
   }
-
-  if is_temporary and end > at { end } else { none }
 }
 
 // Returns the end of the random part that starts at `at`, in a copy that's written beside a file:
@@ -67,22 +73,91 @@ fn ends_in_hidden_name(text: [u8]) -> Bool {
   starts_name and text.size - start > 2 and text[start] == '.'
 }
 
-// Returns the name at `at` without its dates, which have their own mask, and where it ends.
-fn read_name(line: [u8], at: Size) -> (List<u8>, Size) {
-  var name = List<u8>(), end = at
+// Returns the pieces of the name at `at`, and where it ends. Between them are its dates, which have
+// their own mask.
+fn read_name(line: [u8], at: Size) -> (List<[u8]>, Size) {
+  var pieces = List<[u8]>(), start = at, end = at
   while line.get(end) is some(byte)
       and name_bytes.has(byte)
       and not line[end..].starts_with("...") {
     may_start_date = byte.is_digit() and not dates.is_inside_run(line, end)
     if may_start_date and dates.date_end(line, end) is some(after_date) {
-      end = after_date
+      pieces.push(line[start..end])
+      (start, end) = (after_date, after_date)
     } else {
-      name.push(byte)
       end += 1
     }
   }
 
-  (name, end)
+  pieces.push(line[start..end])
+  (pieces, end)
+}
+
+// Returns the name at `at` as it would be if nobody had added a date, a *, an @ or an accented
+// letter to it. So "db1-2027-01-06.sql", "db1-*.sql" and "db1@example.com.sql" are all "db1.sql".
+fn without_additions(line: [u8], at: Size, folder: Folder) -> List<u8> {
+  (pieces, end) = read_name(line, at)
+  var name = copy pieces[0]
+  for piece in pieces[1..] {
+    if name.is_empty() {
+      name.extend(piece.strip_prefix("-") else piece.strip_prefix("_") else piece)
+    } else {
+      drop_separator(edit name)
+      name.extend(piece)
+    }
+  }
+
+  // In "café1.csv.tmp" and "café.tmp.orders", a word comes first. Any letter can stand for it.
+  follows_word = name.first() is some('0'..='9' | '.') and ends_in_addition(line[..at])
+  if follows_word { name.insert(0, 'a') }
+
+  if addition_end(line, end) is none { return name }
+  if is_accent(line, end) { _ = name.pop() }
+  drop_separator(edit name)
+  if folder is not :other and extension_after(line, end) is some(extension) {
+    name.extend(concat([".", extension]))
+  }
+
+  name
+}
+
+fn drop_separator(edit name: List<u8>) {
+  if name.last() is some('-' | '_') { _ = name.pop() }
+}
+
+// Returns the usual extension that a name ends in, if it goes on past additions from `at`.
+fn extension_after(line: [u8], at: Size) -> List<u8>? {
+  var rest = List<u8>(), end = at
+  while addition_end(line, end) is some(start) {
+    (pieces, after_name) = read_name(line, start)
+    rest.extend(pieces.join(""))
+    end = after_name
+  }
+
+  // A full stop may end the sentence.
+  extension = try (rest.strip_suffix(".") else rest).cut_last('.').1
+  if is_extension(extension) { copy extension } else { none }
+}
+
+// Finds a *, an @ or a letter that isn't ASCII. No random name has one.
+fn addition_end(line: [u8], at: Size) -> Size? {
+  byte = try line.get(at)
+  if byte < 0x80 {
+    return if byte is '*' | '@' { at + 1 } else { none }
+  }
+
+  (char, size) = line.decode_char(at) else (Char(byte), 1)  // It may be Latin-1.
+  if unicode.is_letter(char) or is_accent(line, at) { at + size } else { none }
+}
+
+// Whether there's an accent at `at`, written apart from the letter before it.
+fn is_accent(line: [u8], at: Size) -> Bool {
+  line.decode_char(at) is some((char, _)) and unicode.category(char) is :nonspacing_mark
+}
+
+fn ends_in_addition(text: [u8]) -> Bool {
+  start = text.find_last_where(byte => byte is not 0x80..=0xbf) else return false
+  addition_end(text, start) == text.size
 }
 
 fn folder_before(before: [u8], temp_folder: Str?) -> Folder {
@@ -121,10 +196,20 @@ fn ends_inside_path(text: [u8]) -> Bool {
 // a copy that's being written, as in "data.4711.tmp" and "data.tmp.4711". A table's name such as
 // "tmp_invoice" or "tmp.customers" isn't, unless it has just the ten letters that mktemp uses.
 fn is_marked_temporary(name: [u8]) -> Bool {
-  if (name.ends_with(".tmp") or name.contains(".tmp.")) and not is_plain(name) { return true }
+  is_copy = name.ends_with(".tmp") or name.contains(".tmp.")
+  if is_copy and not is_plain(name) and not has_tmp_among_words(name) { return true }
   part = part_after_tmp(name) else return false
   is_set_apart = name[3] is '.' | '_'
   part.size == 10 or not (is_set_apart and is_words(part))
+}
+
+// As in "analytics.tmp.customers" and "db1.tmp.example.com", which have no random part.
+fn has_tmp_among_words(name: [u8]) -> Bool {
+  (lead, some(rest)) = name.cut_bytes(".tmp.") else return false
+  not lead.is_empty()
+    and lead.split('.').all(part => is_words(part) or is_extension(part))
+    and not rest.is_empty()
+    and rest.all(byte => plain_bytes.has(byte) or byte == '.')
 }
 
 // Returns what follows "tmp." or "tmp", if it's as long as mktemp or Python would make it.

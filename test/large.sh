@@ -29,7 +29,7 @@ hush_exits 1 sh -c "$job"
 expect_silence
 
 # No part of a line is searched again for each word that follows it.
-for piece in /. // .aB3456 'a1;' '6 Jan ' '06:06] ' '1/6/2027] '; do
+for piece in /. // .aB3456 'a1;' '6 Jan ' '06:06] ' '1/6/2027] ' 1.2.tmp@ /tmp/aé; do
   yes "$piece" | tr -d '\n' | head -c 1000000 > line
   timeout 30 "$PROGRAM" --name "$piece" sh -c 'cat line; exit 1' > out || true
   grep -q 'NEW FAILURE' out || fail "a line of $piece took too long"
