@@ -356,6 +356,21 @@ test "a failure about another file or table is printed" {
   })
 }
 
+test "a failure of another host or with another count is printed, whatever word follows" {
+  (first, second) = each(
+    ("upload to 10.0.0.1 Broken pipe", "upload to 10.0.0.2 Broken pipe"),
+    ("web01 Terminated", "web02 Terminated"),
+    ("Jobs failed: 1 Aborted: 0", "Jobs failed: 250 Aborted: 0"),
+  )
+  with_tool(() => {
+    printed = report_after(
+      "{first}\n812 Killed\nbash:  813 Killed                  sort",
+      "{second}\n9001 Killed\nbash: 9002 Killed                  sort",
+    )
+    expect printed.starts_with("CHANGED FAILURE") and listed_as_new(printed) == [second]
+  })
+}
+
 test "a failure is silenced if only what --mask hides has changed" {
   with_tool(() => {
     options = `--mask 'request {word} denied' --mask '-{n} rows'`
