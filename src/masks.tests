@@ -276,6 +276,44 @@ test "any count, code or name is kept, even beside a word such as process" (numb
   }
 }
 
+const common_signals: List<Text> = [
+  "Aborted",
+  "Bus error",
+  "Broken pipe",
+  "Floating point exception",
+  "Hangup",
+  "Illegal instruction",
+  "Killed",
+  "Segmentation fault",
+  "Terminated",
+]
+
+// In these, @ is a word. No shell puts a process number after one.
+const other_leads: List<Text> = [
+  "@", "@ ", "@-", "@:", "@ 10.0.0.", "@ failed: ", "@: @: ", "@: 2: ", "@: line 2 ", "@: line 2:",
+  "@: line 2: @ ", "@: line @: ", "@line 2: ", "@: line 2: 3 of ", "error: ",
+]
+
+test "a signal's name marks a number only where a shell puts one" (word: Word, number: Pid) {
+  name = "x{spelled(word)}"
+  for signal in common_signals {
+    for lead in [
+      "",
+      "{name}: ",
+      "./{name}.sh: line {number}: ",
+      "my {name}: line 2: ",
+      "line 2: ",
+    ] {
+      expect masked_by_words("{lead}{number} {signal} sort") == "{lead}<pid> {signal} sort"
+    }
+
+    for lead in other_leads {
+      line = "{lead.replace("@", name)}{number} {signal} sort"
+      expect masked_by_words(line) == line
+    }
+  }
+}
+
 test "a number in brackets is a process's only after a program's name or a time" (
   word: Word,
   number: Pid,
