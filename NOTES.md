@@ -72,6 +72,7 @@ These are settled, and so are the known limits among them.
   - Any folder named tmp counts as temporary for a name with `.tmp.` in it. So /srv/app/tmp/analytics.tmp.orders is masked.
   - Any other random name outside those folders, or further down in them, is kept. So /tmp/app/job.Gq7xPb is new on every run.
 - **The number after "process"** is taken for a process number unless the line shows otherwise: "process" is in a path, follows a word such as "to" or "cannot", or ends a phrase with a colon, or the number starts a longer word or is followed by a plural. So "batch process 17 failed" and "batch process 18 failed" are the same failure, and "stuck process: 812" is new with each number.
+- **A number before a word such as "Killed"** is kept after a first word that names a code, as in "errno: 32 Broken pipe". It's kept too if a time or a tag comes before the shell's name, as in "06:06:11 bash: 812 Killed", which is new with each number.
 - **A number in brackets** is a process number only with three digits or more and a colon after it, and straight after a name or a time, which may be in square brackets with no words before it. So "rows[812]: bad" and "rows[813]: bad" are the same failure, as are "[06:06:11] [500]: no" and "[06:06:11] [401]: no", with or without the time's brackets. "backup [812]: no", "[INFO 06:06:11] [812]: no" and PostgreSQL's "06:06:11 UTC [812] ERROR" are new with each number. So are the bare numbers in nginx's "812#812:", in Ruby's and glog's log lines, and in job.812.lock.
 
 ### The history, and its known limits

@@ -85,11 +85,25 @@ fn is_tool_prefix(before: [u8], after: [u8]) -> Bool {
     or (before == "==".bytes and after.starts_with("=="))
 }
 
-// As in "line 3: 812 Killed", but not "errno 32 Broken pipe" or "HTTP 409 Aborted".
+// As in "812 Killed", "bash: 812 Killed" and "job: line 3: 812 Killed", but not "web01 Terminated"
+// or "errno: 32 Broken pipe".
 fn is_signal_report(before: [u8], after: [u8]) -> Bool {
   after.starts_with(" ")
     and signal_messages.any(text => after[1..].starts_with(text))
+    and (before.is_empty() or is_shell_name(before) or ends_in_line_number(before))
     and not has_label(before, label_separators, code_labels)
+}
+
+// Whether text is one word and a colon, as "bash: " is.
+fn is_shell_name(text: [u8]) -> Bool {
+  text.strip_suffix(": ") is some(name) and name.find_last(' ') is none
+}
+
+// As "./job: line 2: " does.
+fn ends_in_line_number(text: [u8]) -> Bool {
+  lead = text.strip_suffix(": ") else return false
+  (words, some(number)) = lead.cut_last(' ') else return false
+  number.parse_digits(10) is not none and find_label(words, " ", ["line"])?.word == "line".bytes
 }
 
 // As in "process 812 died" and "kill: (812)". Both are everyday words too, so this has to rule out
