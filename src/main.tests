@@ -371,6 +371,30 @@ test "a failure of another host or with another count is printed, whatever word 
   })
 }
 
+// Returns what bash prints for a killed pipeline and a killed command, from this process number on.
+fn bash_report(first_pid: Int, exit_code: Int) -> Text {
+  pids = List.filled_by(4, i => "{first_pid + i}".pad_start(5))
+  """
+    ./job: line 2: {pids[0]} Exit {exit_code}                  dump
+         {pids[1]} Done                    | cat
+         {pids[2]} Killed                  | gzip
+    ./job: line 4: {pids[3]} File size limit exceededcp a b
+
+    """
+}
+
+test "a killed pipeline is silenced if only its process numbers differ" {
+  with_tool(() => {
+    counts = "17 Done\nrows.csv: line 2: 17 fields"
+    expect report_after(bash_report(2422, 3) + counts, bash_report(31977, 3) + counts) == ""
+    expect listed_as_new(run_backup(1, bash_report(9001, 4) + counts.replace("17", "25"))) == [
+      "./job: line 2:  9001 Exit 4                  dump",
+      "25 Done",
+      "rows.csv: line 2: 25 fields",
+    ]
+  })
+}
+
 test "a failure is silenced if only what --mask hides has changed" {
   with_tool(() => {
     options = `--mask 'request {word} denied' --mask '-{n} rows'`
