@@ -314,6 +314,49 @@ test "a signal's name marks a number only where a shell puts one" (word: Word, n
   }
 }
 
+test "any other ending marks a number only after a line's number, or in a pipeline" (
+  word: Word,
+  number: Pid,
+  code: u8,
+) {
+  name = "x{spelled(word)}"
+  endings: List<Text> = [
+    "Done",
+    "Done({code})",
+    "Exit {code}",
+    "Quit",
+    "Quit (core dumped)",
+    "Alarm clock",
+    "Stopped (tty input)",
+    "User defined signal 2",
+    "Real-time signal {code}",
+    "File size limit exceeded",
+  ]
+
+  for ending in endings {
+    for template in ["./@: line 2: # {ending} @", "# {ending} | @", "# {ending}| @"] {
+      line = template.replace("@", name)
+      expect masked_by_words(line.replace("#", "{number}")) == line.replace("#", "<pid>")
+    }
+
+    for rest in ["", " {name}", " {name} | cat"] {
+      expect masked_by_words("{number} {ending}{rest}") == "{number} {ending}{rest}"
+    }
+
+    for lead in other_leads[..] + ["@: "] {
+      line = "{lead.replace("@", name)}{number} {ending} | cat"
+      expect masked_by_words(line) == line
+    }
+  }
+
+  for other in [name, "Done{name}", "Quit{name}", "Exit {name}", "Exit", "done", ""] {
+    for lead in ["", "rows.csv: line 2: "] {
+      line = "{lead}{number} {other} | cat".replace("  ", " ")
+      expect masked_by_words(line) == line
+    }
+  }
+}
+
 test "a number in brackets is a process's only after a program's name or a time" (
   word: Word,
   number: Pid,
