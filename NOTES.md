@@ -1,7 +1,7 @@
 # Notes
 
 ## Open questions about the spec
-- **Does a blip get its RECOVERED notice if it has silenced failures that no reminder has counted?** Taken to, since rule 2 outranks `--blip`: that notice is the only place left for the count, and it can't be put off. So a job that fails twice in the same way and then works still sends two mails. Leaving the notice out there too would need an exception to rule 2, and to SPEC.md.
+- **Is a number masked where bash prints no words after it?** Bash leaves them out for a later part of a pipeline that ended just as the first did, and prints only `2423 | cat`. Taken not to be: the rule asks for words, and that line looks just like a row of a table, or a compiler's `12 | int x;`. So such a pipeline is still a CHANGED FAILURE on every run, unless it has `--mask '{n} |'`. Telling them apart would need a rule about the line above.
 
 ## Rules that must always hold
 1. A failure that I haven't seen is printed by the run in which it happens.
@@ -41,6 +41,7 @@ These are settled, and so are the known limits among them.
 - A silenced run that finds a notice left by an interrupted run prints that notice. Rule 2 wins over rule 7.
 
 ### Blips
+- A blip gets its RECOVERED notice if it has silenced failures that no reminder has counted. Rule 2 outranks `--blip`.
 - An outage is timed to the microsecond, though a notice shows only whole seconds.
 - Its two times are those that the history recorded. So it starts again after a damaged history, and a run that can't use the history neither starts nor ends it.
 - The success that ends a blip still prints a warning about the history, or a notice that an interrupted run left.

@@ -43,6 +43,39 @@ const signal_messages: List<Text> = [
   "Terminated",
 ]
 
+// What else bash prints there, for the other signals and for the rest of a pipeline. A # is a
+// number. The first that fits is used, so longer ones come first.
+const other_endings: List<Text> = [
+  "Done(#)",
+  "Done",
+  "Exit #",
+  "Alarm clock",
+  "Arithmetic exception",
+  "Bad system call",
+  "Child exited",
+  "Child process status",
+  "Continued",
+  "CPU time limit exceeded",
+  "File size limit exceeded",
+  "Interrupt",
+  "I/O possible",
+  "Power failure",
+  "Profiling timer expired",
+  "Quit",
+  "Real-time signal #",
+  "Stack fault",
+  "Stopped (signal)",
+  "Stopped (tty input)",
+  "Stopped (tty output)",
+  "Stopped",
+  "Trace/breakpoint trap",
+  "Unknown signal #",
+  "Urgent I/O condition",
+  "User defined signal #",
+  "Virtual timer expired",
+  "Window changed",
+]
+
 // Returns the end of the process number that starts at `at`, if there is one. `time_end` is where
 // the last date or time before it ends, with any square brackets around it.
 pub fn pid_end(line: [u8], at: Size, job_pid: Int?, time_end: Size?) -> Size? {
@@ -57,6 +90,7 @@ pub fn pid_end(line: [u8], at: Size, job_pid: Int?, time_end: Size?) -> Size? {
     or is_log_tag(before, number, after, time_end)
     or follows_process_word(before, after)
     or is_signal_report(before, after)
+    or is_bash_report(before, after)
     or is_tool_prefix(before, after)
     or (job_pid is some(pid) and number.to_int() == pid)
   if is_pid { end } else { none }
@@ -92,6 +126,34 @@ fn is_signal_report(before: [u8], after: [u8]) -> Bool {
     and signal_messages.any(text => after[1..].starts_with(text))
     and (before.is_empty() or is_shell_name(before) or ends_in_line_number(before))
     and not has_label(before, label_separators, code_labels)
+}
+
+// As in "job: line 2: 812 Exit 3 dump" and "813 Done | cat", but not "250 Done". These are everyday
+// words, so they need more around them than a signal's message does.
+fn is_bash_report(before: [u8], after: [u8]) -> Bool {
+  if not before.is_empty() and not ends_in_line_number(before) { return false }
+  rest = strip_other_ending(after) else return false
+  command = rest.strip_prefix(" (core dumped)") else rest
+  not before.is_empty() or command.trim_start().starts_with("|")
+}
+
+// Returns what follows a space and one of `other_endings`. Bash may run a long one straight into
+// the command, but a single word has to be whole.
+fn strip_other_ending(after: [u8]) -> [u8]? {
+  text = try after.strip_prefix(" ")
+  for ending in other_endings {
+    (words, after_number) = ending.cut('#')
+    var rest = text.strip_prefix(words) else continue
+    if after_number is some(close) {
+      end = rest.skip(0, digits)
+      if end == 0 { continue }
+      rest = rest[end..].strip_prefix(close) else continue
+    }
+
+    if ending.has(' ') or rest.skip(0, word_bytes) == 0 { return rest }
+  }
+
+  none
 }
 
 // Whether text is one word and a colon, as "bash: " is.
