@@ -395,6 +395,20 @@ test "a killed pipeline is silenced if only its process numbers differ" {
   })
 }
 
+test "a failure is silenced though apt, Gradle, tar or a log gave another time" {
+  (first, second) = each(
+    ("06:06:11: E: Unable to lock", "06:11:12: E: Unable to lock"),
+    ("20270106T060611.123 no", "20270106T061112.456 no"),
+    ("BUILD FAILED in 58s", "BUILD FAILED in 1m 2s"),
+    (`tar: b-2027-01-06_12\:44\:04.tgz: no`, `tar: b-2027-01-07_13\:49\:05.tgz: no`),
+  )
+  with_tool(() => {
+    address = "no reply from 00:11:22:33:44"
+    expect report_after("{first}\n{address}:17", "{second}\n{address}:17") == ""
+    expect listed_as_new(run_backup(1, "{first}\n{address}:25")) == ["{address}:25"]
+  })
+}
+
 test "a failure is silenced if only what --mask hides has changed" {
   with_tool(() => {
     options = `--mask 'request {word} denied' --mask '-{n} rows'`
