@@ -133,6 +133,84 @@ test "any usual timestamp in a file's name is masked whole" (ms: Millis) {
   }
 }
 
+test "any time is masked before a colon and a space, whatever follows" (ms: Millis, word: Word) {
+  for clock in ["%H:%M", "%H:%M:%S", "%H:%M:%S.%L", "%3:%M:%S %p"] {
+    for rest in ["E: no", "7: no", ":: no", "{spelled(word)}: no"] {
+      expect masked("{formatted(Moment.from_ms(ms), clock)}: {rest}") == "<time>: {rest}"
+    }
+  }
+}
+
+test "any fraction of a second is masked with a compact time" (ms: Millis, fraction: u32) {
+  for date in ["%Y%m%d", "%Y-%m-%d"] {
+    stamp = formatted(Moment.from_ms(ms), "{date}T%H%M%S")
+    for rest in ["", " no", ".log", "_full"] {
+      expect masked("{stamp}.{fraction}{rest}") == "<date>{rest}"
+    }
+
+    // These are extensions.
+    expect masked("{stamp}.7z {stamp.replace("T", "_")}.001") == "<date>.7z <date>.001"
+  }
+}
+
+test "any date and time is masked alike with its colons escaped" (ms: Millis) {
+  formats = [
+    "%Y-%m-%d_%H:%M:%S",
+    "%Y%m%d-%H:%M",
+    "%Y-%m-%d %H:%M:%S.%L",
+    "%Y-%m-%d:%H:%M:%S",
+    "%Y-%m-%dT%H:%M:%SZ",
+    "%Y-%m-%dT%H:%M:%S,%L+01:00",
+    "%d-%m-%Y_%3:%M%p",
+  ]
+
+  for format in formats {
+    stamp = formatted(Moment.from_ms(ms), format).replace(":", `\:`)
+    for folder in ["", "/tmp/"] {
+      expect masked("tar: {folder}b-{stamp}.tgz: no") == "tar: {folder}b-<date>.tgz: no"
+    }
+  }
+}
+
+expect masked(`00\:11\:22\:33\:44\:55 web01\:22`) == `00\:11\:22\:33\:44\:55 web01\:22`
+
+test "any elapsed time in several units is masked whole" (a: u8, b: u8, c: u8) {
+  times: List<Text> = [
+    "{a}m {b}s",
+    "{a}m{b}s",
+    "{a}m{b}.{c}s",
+    "{a}h {b}m",
+    "{a}h{b}m{c}s",
+    "{a}d {b}h {c}m",
+    "{a}s {b}ms",
+    "{a} min {b} sec",
+    "{a} mins, {b}.{c} secs",
+    "{a} hr {b} min",
+    "{a} days, {b} hours and {c} minutes",
+    "1 minute {b} seconds",
+  ]
+
+  for elapsed in times {
+    for lead in ["FAILED in", "failed after", "took"] {
+      for rest in ["", ".", " {c} shards", ", {c} days old"] {
+        expect masked("{lead} {elapsed}{rest}") == "{lead} <time>{rest}"
+      }
+    }
+
+    expect masked("limit {elapsed}") == "limit {elapsed}"
+  }
+}
+
+test "a number beside an elapsed time is kept, and so is one long unit alone" (a: u8, b: u8) {
+  for rest in [" {b}m", " {b} s", ", {b} ms timeout"] {
+    expect masked("failed after {a}s{rest}") == "failed after <time>{rest}"
+  }
+
+  for line in ["retry in {a}m", "expired after {a} days", "failed in {a}m {b} shards"] {
+    expect masked(line) == line
+  }
+}
+
 test "a Unix time is masked in any unit" {
   expect masked("dump-1799215570{each("", "123", "123456", "123456789")}.sql") == "dump-<time>.sql"
 }
