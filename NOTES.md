@@ -62,7 +62,9 @@ These are settled, and so are the known limits among them.
 - A line that has only moved, or comes more often, isn't new.
 
 ### The masks, and their known wrong guesses
-- **Elapsed times** are masked as dates are, after "after", "took" or "in". Otherwise every `curl` failure would be new.
+- **Elapsed times** are masked as dates are, after "after", "took" or "in". Otherwise every `curl` failure would be new. One in several units has them from the longest to the shortest. Minutes, hours or days alone are kept, so "FAILED in 1m" is news after "FAILED in 58s".
+- **A fraction after a time with no colons** is masked only with a T before the time or a Z after it. So the 001 of 20270106_060611.001 is kept.
+- **A time whose colons are escaped,** as tar prints them, is masked only after a date. So b-12\:44\:04.tgz is new on every run.
 - **01:22 is a time,** except at the end of a name, as in web01:22 or backup-06:06, unless it has seconds, and after a colon or a dot, as in main.c:12:34 or time:06:06:11. So "line 12:34" and "line 13:35" are the same failure.
 - **A number that has a date's usual form** is masked, even in "order 20120304", part-2027-01-06-0001 and "06:06:11,404". One that could as well be a version, a port or a count is kept: 6.1.2027, 1/6/27, 6:06 without AM, and the last part of "20270106 060611" and 06:06:11:123.
 - **Temporary names** can't always be told from one line, so rules 1 and 5 pull against each other.

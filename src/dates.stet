@@ -23,7 +23,7 @@ const date_shapes: List<Text> = [
 ]
 
 const time_shapes: List<Text> = ["h:m:m.#", "h:m:m,#", "h:m:m", "h:m p", "h:mp", "H:m"]
-const date_time_separators: List<Text> = ["T", " at ", ", ", " ", "_", "-", ":"]
+const date_time_separators: List<Text> = ["T", " at ", ", ", " ", "_", "-", ":", `\:`]
 
 // A time in a file's name has no colons, so it only counts after a date and one of these.
 const file_name_separators: List<Text> = ["T", "_", "-", "."]
@@ -34,6 +34,10 @@ const file_name_fraction_shapes: List<Text> = [".#Z", "_#Z", "-#Z"]
 const doubtful_time_shapes: List<Text> = [" H-m-m", "THm", "_Hm", "-Hm", "_H-m", "-H-m"]
 
 const zone_shapes: List<Text> = ["Z", " z", "+H:m", "-H:m", "+Hm", "-Hm", " +Hm", " -Hm"]
+
+// tar puts a backslash before each colon in a name that it prints.
+const escaped_time_shapes: List<Text> = time_shapes.map(shape => shape.replace(":", `\:`))
+const escaped_zone_shapes: List<Text> = zone_shapes.map(shape => shape.replace(":", `\:`))
 
 const months =
   "January February March April May June July August September October November December"
@@ -49,7 +53,7 @@ pub fn date_end(line: [u8], at: Size) -> Size? {
   if is_stray_number_before_month(line, at) { return none }
   end = try first_shape_end(line, skip_shape(line, at, weekday_shapes), date_shapes)
   if first_shape_end(line, end, date_time_separators) is some(start)
-      and time_end(line, start) is some(after_time) {
+      and (time_end(line, start) else escaped_time_end(line, start)) is some(after_time) {
     // date(1) puts the year last. After a date in digits, such a number is something else.
     if line[at].is_digit() { return after_time }
     return shape_end(line, after_time, " Y") else after_time
@@ -62,7 +66,14 @@ pub fn date_end(line: [u8], at: Size) -> Size? {
 fn file_name_time_end(line: [u8], at: Size) -> Size? {
   start = try first_shape_end(line, at, file_name_separators)
   end = try first_shape_end(line, start, file_name_time_shapes)
-  skip_shape(line, end, file_name_fraction_shapes)
+  first_shape_end(line, end, file_name_fraction_shapes) else compact_fraction_end(line, at) else end
+}
+
+// Finds a time with its fraction, as in 20270106T060611.123. What follows another separator than T
+// may number the parts of an archive, and .7z is an extension.
+fn compact_fraction_end(line: [u8], at: Size) -> Size? {
+  end = try shape_end(line, at, "THmm.#")
+  if run_end(line, end, letters) is none { end } else { none }
 }
 
 // Whether the number at `at` only looks like a day, as in "db01 May be down" and
@@ -79,7 +90,7 @@ pub fn lone_time_end(line: [u8], at: Size) -> Size? {
 
   // These look like times: main.c:12:34, 10.0.0.12:22 and the start of 00:11:22:33:44:55.
   follows_other_fields = line.get(at - 1) is some(':' | '.')
-  has_more_fields = line.get(end) == ':' and line.get(end + 3) == ':'
+  has_more_fields = line[end..] is [':', next, _, ':', ..] and next != ' '
   if follows_other_fields or has_more_fields { return none }
 
   // So does a host with its port, as in web01:22 and mail-01:25, but that has no third field.
@@ -107,14 +118,44 @@ pub fn unix_time_end(line: [u8], at: Size, now: Moment) -> Size? {
 }
 
 const elapsed_prefixes: List<Text> = ["after ", "took ", " in "]
-const elapsed_units: List<Text> = ["ms", "milliseconds", "s", "sec", "secs", "second", "seconds"]
 
-// Finds the time that something took, as in curl's "Failed to connect after 12 ms".
+// These go from the longest to the shortest. Only a short one is an elapsed time by itself, since
+// "after 30 days" is likelier to be a setting.
+table Unit    | names: Str                  | is_short: Bool {
+  day         | "d day days"                | false
+  hour        | "h hr hrs hour hours"       | false
+  minute      | "m min mins minute minutes" | false
+  second      | "s sec secs second seconds" | true
+  millisecond | "ms milliseconds"           | true
+}
+
+// A number with its unit.
+data Amount { unit: Unit, end: Size }
+
+// Finds the time that something took, as in curl's "Failed to connect after 12 ms" and
+// Gradle's "BUILD FAILED in 1m 2s".
 pub fn elapsed_time_end(line: [u8], at: Size) -> Size? {
   if not elapsed_prefixes.any(prefix => line[..at].ends_with(prefix)) { return none }
+  first = try amount_at(line, at)
+  var last = first
+  while next_amount(line, last) is some(next) { last = next }
+  if first.unit.is_short or last != first { last.end } else { none }
+}
+
+// Finds an amount in a shorter unit. After seconds, a comma or an "and" starts something else.
+fn next_amount(line: [u8], previous: Amount) -> Amount? {
+  joiners: List<Text> = if previous.unit.is_short { [" "] } else { [", ", " and ", " "] }
+  joiner = joiners.first_where(text => line[previous.end..].starts_with(text))
+  next = try amount_at(line, previous.end + (joiner?.size else 0))
+  if Int(next.unit) > Int(previous.unit) { next } else { none }
+}
+
+fn amount_at(line: [u8], at: Size) -> Amount? {
   start = try first_shape_end(line, at, ["#.# ", "#.#", "# ", "#"])
   end = line.skip(start, letters)
-  if elapsed_units.any(unit => unit.bytes == line[start..end]) { end } else { none }
+  unit =
+    try Unit.all.first_where(each => each.names.words().any(name => name.bytes == line[start..end]))
+  Amount { unit, end }
 }
 
 const numeric_date_bytes = ascii_set("0123456789 -/.,")
@@ -128,9 +169,15 @@ pub fn brackets_end(line: [u8], start: Size, end: Size) -> Size? {
   if line.get(inside - 1) == '[' { after } else { none }
 }
 
-fn time_end(line: [u8], at: Size) -> Size? {
-  end = try first_shape_end(line, at, time_shapes)
-  skip_shape(line, skip_shape(line, end, [" p", "p"]), zone_shapes)
+fn time_end(line: [u8], at: Size) -> Size? { zoned_time_end(line, at, time_shapes, zone_shapes) }
+
+fn escaped_time_end(line: [u8], at: Size) -> Size? {
+  zoned_time_end(line, at, escaped_time_shapes, escaped_zone_shapes)
+}
+
+fn zoned_time_end(line: [u8], at: Size, times: [Text], offsets: [Text]) -> Size? {
+  end = try first_shape_end(line, at, times)
+  skip_shape(line, skip_shape(line, end, [" p", "p"]), offsets)
 }
 
 fn skip_shape(line: [u8], at: Size, shapes: [Text]) -> Size {
