@@ -409,6 +409,13 @@ test "a failure is silenced though apt, Gradle, tar or a log gave another time" 
   })
 }
 
+test "a failure is silenced though MySQL made another temporary table" {
+  with_tool(() => {
+    expect report_after("Can't create '/tmp/#sql_4f2_0.MYI'", "Can't create '/tmp/#sql_5a3_0.MYI'")
+      == ""
+  })
+}
+
 test "a failure is silenced if only what --mask hides has changed" {
   with_tool(() => {
     options = `--mask 'request {word} denied' --mask '-{n} rows'`
