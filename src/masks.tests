@@ -697,6 +697,32 @@ test "a random name that could pass for a chosen one seldom does" {
   expect count_unmasked(folder, template) <= 15  // The odds are 8 in 1,000.
 }
 
+test "any of MySQL's temporary tables is masked in a temporary folder" (pid: Pid, count: u16) {
+  (a, b) = (pid.hex(1), count.hex(1))
+  names: List<Text> = [
+    "#sql_{a}_{b}.MYI",
+    "#sql_{a}_{b}.MAD",
+    "#sql_{a}_{b}",
+    "#sql{a}_{b}_0",
+    "#sql-{a}_{b}.MYD",
+    "#sql-temptable-{a}-{b}-0.MAI",
+  ]
+
+  for name in names {
+    for folder in ["/tmp/", "/var/tmp/", "/scratch/", "/var/lib/mysql/tmp/"] {
+      expect masked_by_words("'{folder}{name}' is full") == "'{folder}<temp>' is full"
+    }
+
+    expect masked_by_words("/srv/{name}") == "/srv/{name}"
+  }
+}
+
+test "any other name that starts with # is kept" (word: Word) {
+  for name in ["#x{spelled(word)}", "#sql_{spelled(word)}.txt#", "#sqlite"] {
+    expect masked("/tmp/{name}") == "/tmp/{name}"
+  }
+}
+
 test "a name is judged alike however its folder is spelled" (word: Word, number: u32) {
   for folder in ["/tmp", "/var/tmp", "/scratch", "/srv/app/tmp", "/srv"] {
     for name in [spelled(word), "{spelled(word)}.csv", "{spelled(word)}.xQ{number.hex(8)}"] {
