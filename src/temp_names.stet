@@ -26,6 +26,7 @@ type Folder = temporary | namesake | other
 // path, so the rest still tells "/tmp/x7Gq/users.csv" from "/tmp/x7Gq/orders.csv".
 pub fn temp_name_end(line: [u8], at: Size, temp_folder: Str?) -> Size? {
   if at > 0 and name_bytes.has(line[at - 1]) { return none }
+  if mysql_table_end(line, at, temp_folder) is some(end) { return end }
   word = line[at..line.skip(at, name_bytes)]
   if word.is_empty() or word == ".".bytes { return none }
   folder = folder_before(line[..at], temp_folder)
@@ -44,6 +45,16 @@ fn is_temporary(name: [u8], folder: Folder) -> Bool {
     :namesake => is_marked_temporary(name) or not (is_plain(name) or is_words(name))
     :other => is_marked_temporary(name)
   }
+}
+
+// Finds one of MySQL's temporary tables, as in "/tmp/#sql_4f2_0.MYI". A plain name is likelier to
+// be an editor's copy, such as "#sql_notes.txt#".
+fn mysql_table_end(line: [u8], at: Size, temp_folder: Str?) -> Size? {
+  next = try (try line[at..].strip_prefix("#sql")).first()
+  if next is not '_' | '-' | '0'..='9' | 'a'..='f' { return none }
+  if folder_before(line[..at], temp_folder) is :other { return none }
+  (pieces, end) = read_name(line, at + 1)
+  if is_plain(pieces.join("")) { none } else { end }
 }
 
 // Returns the end of the random part that starts at `at`, in a copy that's written beside a file:
