@@ -21,6 +21,7 @@
 15. The first failure after a blip is printed as NEW FAILURE, even if it's the same trouble as before.
 16. Without `--blip`, or after an outage that lasted its time or longer, I get the recovery notice.
 17. A process that my job leaves behind is never killed or blocked for writing to its output.
+18. A change to the built-in masks leaves each failure that it doesn't touch with the fingerprint that it had. An open incident that it does touch is announced once more at most, and loses no count.
 
 ## Other rules
 These are settled, and so are the known limits among them.

@@ -811,6 +811,43 @@ test "a reminder that's due as such a failure is announced has the older history
   })
 }
 
+// Each of these lines is close to one that the ticket on four wrong guesses judges otherwise.
+const near_misses = """
+  06:06:11 sshd[812]: failed after 12 ms, retry in 5m
+  no /tmp/users-2027-01-06.csv, /tmp/x7Gq-2027-01-06.sql, /tmp/x7Gq@host.csv or /tmp/données
+  no /srv/data.tmp.x7GqLw, tmpl_header.html or /tmp/sales report.csv
+  b-20270106T060611.7z b-20270106_060611.001 00:11:22:33:44:55
+  job: line 2: 812 Killed sort
+  bash: 812 Terminated sort
+  errno: 32 Broken pipe
+  250 Done
+  """
+
+// hush wrote this before that ticket, at 03:16 on the day after the tests'. It has 1 silenced
+// failure of `near_misses`, and 2 of a file whose name it masked whole.
+const history_by_older_masks = "cec5ebe0b2d9f60411f2ab7ee954b5d536152fdf89065e7de52c3e531b61cb94\n"
+  + `{"outage":{"since":"2027-01-07T03:16:17.555326Z","reminded_at":"2027-01-07T03:16:17.555326Z",`
+  + `"failures":5,"incidents":[{"fingerprint":"7ee3b4ec78e7c9d1f202c94dabedeeb2",`
+  + `"summary":"exit code 1: 250 Done",`
+  + `"last_seen":"2027-01-07T03:16:17.562380Z","failures":2,"silenced":1},`
+  + `{"fingerprint":"dd9b14a920b474c2317fb3f70ee63d90",`
+  + `"summary":"exit code 1: no /tmp/db1-2027-01-06.sql",`
+  + `"last_seen":"2027-01-07T03:16:17.584320Z","failures":3,"silenced":2}]},`
+  + `"unsent":[],"line_hashes":["240cdabfe3cc615749ba60726d36b967"]}`
+  + "\n"
+
+test "after a change of masks, only an incident that it touches is announced, and just once" {
+  with_tool(() => {
+    io.make_folders(state_folder)
+    write_file("{state_folder}/54d00d867758cef816bc4685f58e327b.history", history_by_older_masks)
+    set_time(22h)
+    expect run_backup(1, near_misses) == ""
+    expect run_backup(1, "no /tmp/db1-2027-01-07.sql").starts_with("CHANGED FAILURE")
+    expect run_backup(1, "no /tmp/db1-2027-01-08.sql") == ""
+    expect run_backup(0).contains("Failures: 8 in all, 5 silenced")
+  })
+}
+
 type Problem = disk | network | password
 type Step = fail_with(Problem) | succeed | pass_time(twenty_minutes: u8)
 
