@@ -37,14 +37,15 @@ These are settled, and so are the known limits among them.
 - A job has one reminder clock. A changed failure doesn't restart it, and a reminder counts all of the job's incidents.
 - A reminder is only sent by a run that fails, and shows that run's output.
 - A reminder closes the incidents that haven't recurred for a whole interval. One that returns later is announced again.
-- A clock that's set back by a whole interval or more from the last reminder brings one at once.
+- A clock that's set back by a whole interval or more from the last reminder brings one at once. One that's set back by less puts the reminder off by that much.
+- If the counted lines add up to more than 1 MiB, a masked number with another digit moves the cut, and is news.
 - Printing and saving can't be one step. A notice with counts is saved before it's printed, so it's never lost. If a run is cut off around the printing, the next run prints that same notice and says that it may be a repeat.
 - A silenced run that finds a notice left by an interrupted run prints that notice. Rule 2 wins over rule 7.
 
 ### Blips
 - A blip gets its RECOVERED notice if it has silenced failures that no reminder has counted. Rule 2 outranks `--blip`.
 - An outage is timed to the microsecond, though a notice shows only whole seconds.
-- Its two times are those that the history recorded. So it starts again after a damaged history, and a run that can't use the history neither starts nor ends it.
+- Its two times are those that the history recorded. So it starts again after a damaged history, and a run that can't use the history neither starts nor ends it. What's left of a long outage after such damage can pass for a blip, in spite of rule 16.
 - The success that ends a blip still prints a warning about the history, or a notice that an interrupted run left.
 
 ### Patterns
@@ -78,12 +79,20 @@ These are settled, and so are the known limits among them.
 - **The number after "process"** is taken for a process number unless the line shows otherwise: "process" is in a path, follows a word such as "to" or "cannot", or ends a phrase with a colon, or the number starts a longer word or is followed by a plural. So "batch process 17 failed" and "batch process 18 failed" are the same failure, and "stuck process: 812" is new with each number.
 - **A number before a word such as "Killed"** is kept after a first word that names a code, as in "errno: 32 Broken pipe". It's kept too if a time or a tag comes before the shell's name, as in "06:06:11 bash: 812 Killed", which is new with each number.
 - **A number in brackets** is a process number only with three digits or more and a colon after it, and straight after a name or a time, which may be in square brackets with no words before it. So "rows[812]: bad" and "rows[813]: bad" are the same failure, as are "[06:06:11] [500]: no" and "[06:06:11] [401]: no", with or without the time's brackets. "backup [812]: no", "[INFO 06:06:11] [812]: no" and PostgreSQL's "06:06:11 UTC [812] ERROR" are new with each number. So are the bare numbers in nginx's "812#812:", in Ruby's and glog's log lines, and in job.812.lock.
+- **These are also taken for the same failure:** /tmp/www.example.com.pem and /tmp/api.example.com.pem, "HTTPError[404]:" and "HTTPError[500]:", and the PCI addresses 03:00.0 and 04:00.0. So is another number where it can pass for part of a date: the last in "2027-01-06 06:06:11 -1205" and "Jan 6 06:06:11 2002", and the first in "exit 1 Jan 6".
+- **These are also new on every run:**
+  - the process numbers in "check_http[812]:", "backup-status[812]:", "/bin/kill: (812)" and Rust's "thread 'main' (812)", and addresses such as Python's 0x7fc3b014c6d0
+  - the times in "06:00:11-06:05:11", "Took 12 ms", "after 1,204 ms", "Running...06:06:11" and 270106-161035
+  - a process number, a temporary name or a weekday that a terminal's color code comes just before, or cuts off from its label
+  - a long list of numbers, in which the job's own process number is masked at another place each time
 
 ### The history, and its known limits
 - A damaged history is reported once, even if the job succeeded, and is kept beside the new one as `.damaged`. Its counts can't be trusted, so they're given up, and the report says so.
 - A history over 256 MiB, or with a count too large to add to, counts as damaged.
-- While a history exists but can't be read or saved, a run that succeeds prints a warning. The recovery notice waits until it can be saved.
-- Runs of one job may overlap, and are recorded in the order that they end. One that can't get the history's lock in 30 s does without the history.
+- While a history exists but can't be read or saved, a run that succeeds prints a warning. The recovery notice waits until it can be saved. That success closes nothing, so the next like failure is silenced. A NEW FAILURE that couldn't be saved gets no RECOVERED.
+- A history that's deleted isn't noticed. Its silenced failures are never counted, and there's no RECOVERED or warning.
+- Two jobs with one command line and no `--name` share a history, even in different folders. One's success prints RECOVERED while the other is still failing.
+- Runs of one job may overlap, and are recorded in the order that they end. One that can't get the history's lock in 30 s does without the history. But a success is missed if it ends while another run is still printing the job's first failure.
 - A run in which hush is killed before it has saved or printed anything isn't counted.
 - If hush is killed just as it tests whether a folder keeps files private, an empty `.hush-*` file is left there.
 - Histories hold each incident's last line of output that isn't skipped, and a hash of each counted line of the last failure. They don't hold the command line.
@@ -95,5 +104,8 @@ These are settled, and so are the known limits among them.
 ### Running the job
 - The job gets hush's input, descriptors and variables, apart from most that begin with `STET_`. It runs in its own session, so it can't prompt on /dev/tty.
 - SIGTERM, SIGINT, SIGHUP and SIGQUIT are passed on to the job's process group. If a job times out, that group gets SIGTERM and SIGCONT, and whatever is left of it 10 s later gets SIGKILL. A job that ends in time has nothing killed.
+- `--timeout` doesn't stop a command in another process group, such as one that runs under timeout(1).
+- If hush dies of any other signal, such as SIGUSR1 or SIGALRM, the job gets SIGKILL, and nothing is printed.
+- A signal that hush's caller ignores, as nohup does SIGHUP, may not be ignored by the job.
 - Rule 17 needs a reader for each stream that's still open when hush stops reading. There's none if hush is killed before then, if /bin/sh or `cat` can't be started, or if something kills that `cat`. hush says nothing of that.
 - Output beyond 4 MiB goes to an unnamed file in `$TMPDIR` or /tmp. If that can't be written or can't be private, it stays in memory.

@@ -36,6 +36,10 @@ The last of those prints:
 
 Options go before the command. Reports go to standard output. hush exits with the job's code: 128 plus the signal if it was killed, 124 if it timed out, 126 if it couldn't start and 127 if it wasn't found. Its own codes are 2 for a wrong option, and 125 if the job succeeded but a report couldn't be printed.
 
+**Killing hush with SIGKILL kills the job,** which can't clean up, and nothing is printed. Use SIGTERM, which hush passes on.
+
+**A daily job with `--remind 24h` may be reminded a day late,** whenever it ends a moment earlier than it did the day before. Give it `--remind 23h`.
+
 ## No all-clear for a blip
 
     */5 * * * * /path/to/out/hush --name sync --blip 15m /usr/local/bin/sync-files
@@ -83,7 +87,7 @@ By default the last 200 lines of each stream count, without the blank or skipped
     hush --keep '/tmp/{word}' ./import             # /tmp/users and /tmp/orders are two failures
 
 - `--mask` hides what its wildcards match, and not the text around them. The built-in masks still apply, and hidden parts that touch or overlap count as one.
-- `--skip` leaves out each line with a match. It doesn't use up `--lines`, and is never an incident's summary. But it does use up its stream's last 1 MiB, so **a change in a message with more than 1 MiB of skipped lines below it, in the same stream, is silenced.**
+- `--skip` leaves out each line with a match. It doesn't use up `--lines`, and is never an incident's summary. But it does use up its stream's last 1 MiB, so **a change in a message with more than 1 MiB of skipped lines below it, in the same stream, is silenced.** And **a carriage return doesn't end a line,** so `--skip Progress` skips all of `Progress 20%\rERROR: disk full`.
 - `--keep` makes the whole match count, even a date. Its line isn't skipped, and the rest of that is masked as usual.
 
 A printed failure always has the job's whole output, with nothing masked or skipped.
@@ -150,7 +154,7 @@ Where the proofs stop:
 - They cover just the total of silenced failures. Each incident's share of it, and the numbers of failures "in all", are only tested.
 - "Printed" means that the failure or notice went to src/report.stet. That's proved to write something, to hide no failed write, and to go through both of the job's streams. The text, the numbers in it and the bytes of the job's output are only tested.
 - "Saved" means that it went to src/store.stet. That's proved to write that history as a private file, once the disk has passed a check that it keeps modes, or to remove the file if there's nothing to remember. That check, the real modes, which folders are refused, which file a job gets, finding that file, reading it back and detecting damage are only tested. A checksum is checked on every load.
-- They take a fingerprint as given. Which lines go into it, the default of 200, reading and matching patterns, and that other patterns give another fingerprint, are only tested. So are the built-in masks, on examples and on generated numbers, names and dates in a fixed set of messages. They guess from the words on a line, and NOTES.md and REVIEWS.md say where they're known to guess wrong.
+- They take a fingerprint as given. Which lines go into it, the default of 200, reading and matching patterns, and that other patterns give another fingerprint, are only tested. So are the built-in masks, on examples and on generated numbers, names and dates in a fixed set of messages. They guess from the words on a line, and NOTES.md says where they're known to guess wrong.
 - Running the job with its arguments, stopping it at `--timeout`, capturing its output and how it ended, and letting what it leaves behind write are only tested, and so is the absence of panics there, in the masks and in the patterns. Running out of memory isn't covered.
 - The runtime's own remarks on standard error are outside them, so scripts test the built program for those. That the library's lock says nothing during a limited wait is only tested too.
 - Each proof is about one run. How runs add up is tested against a model of the spec, with overlapping runs, and with simulated kills, power cuts and disk faults.
