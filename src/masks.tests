@@ -618,6 +618,16 @@ test "any kept name loses only the date that's added to it" (word: Word, ms: Mil
   }
 }
 
+test "a kept name stays kept with a compact time in UTC" (word: Word, ms: Millis) {
+  stamp = formatted(Moment.from_ms(ms), "%Y%m%dT%H%M%S")
+  for name in ["@-#Z.csv", "@1_#Z.sql", "#Z-U@.csv"] {
+    line = "/tmp/{name.replace("@", spelled(word))}"
+    expect masked(line.replace("#", stamp)) == line.replace("#", "<date>")
+  }
+
+  expect masked("/tmp/{spelled(word)}-{stamp}Zq7xPb.csv") == "/tmp/<temp>"
+}
+
 test "a random name is still masked with such an addition" (number: u16) {
   name = "xQ{number.hex(4)}"
   for start in ["/tmp/{name}", "/srv/app/tmp/{name}", "/srv/tmp.{name}", "/srv/data.tmp.{name}"] {
