@@ -73,7 +73,7 @@ These are settled, and so are the known limits among them.
   - A name that counts as temporary is masked whole. So /tmp/users and /tmp/orders, which have no extension, are the same failure, and so are users.812.tmp and orders.812.tmp, and /tmp/db1_users.sql and /tmp/db1_orders.sql.
   - A name that looks chosen is kept. About 1 in 100 names from a template such as /tmp/dumpXXXXXX.sql or /srv/tmp/dumpXXXXXX look so by chance, and are printed as a changed failure. So do as many of sed's and rsync's copies.
   - Where a name goes on past a `*`, an `@` or a letter that isn't ASCII, only what's before that can be masked, and it's judged with the whole name's extension. So /tmp/alice@mail.example.org.eml is kept, and /tmp/john.smith@example.com.eml loses john.smith.
-  - A Unix time isn't taken for a name's date, nor `\303\251` for an accented letter. So /tmp/users-1799215570.csv is masked whole.
+  - A Unix time isn't taken for a name's date, nor `\303\251` for an accented letter. So /tmp/users-1799215570.csv is masked whole. So is a name with a stamp that the date's mask only partly fits, as in users-20270106T060611+0100.csv and users-2027-01-06T06:06:11.7z.
   - Any folder named tmp counts as temporary for a name with `.tmp.` in it. So /srv/app/tmp/analytics.tmp.orders is masked.
   - Any other random name outside those folders, or further down in them, is kept. So /tmp/app/job.Gq7xPb is new on every run.
 - **The number after "process"** is taken for a process number unless the line shows otherwise: "process" is in a path, follows a word such as "to" or "cannot", or ends a phrase with a colon, or the number starts a longer word or is followed by a plural. So "batch process 17 failed" and "batch process 18 failed" are the same failure, and "stuck process: 812" is new with each number.

@@ -811,7 +811,7 @@ test "a reminder that's due as such a failure is announced has the older history
   })
 }
 
-// Each of these lines is close to one that the ticket on four wrong guesses judges otherwise.
+// Each of these lines is close to one that older masks judged otherwise.
 const near_misses = """
   06:06:11 sshd[812]: failed after 12 ms, retry in 5m
   no /tmp/users-2027-01-06.csv, /tmp/x7Gq-2027-01-06.sql, /tmp/x7Gq@host.csv or /tmp/données
@@ -823,7 +823,7 @@ const near_misses = """
   250 Done
   """
 
-// hush wrote this before that ticket, at 03:16 on the day after the tests'. It has 1 silenced
+// hush wrote this with those masks, at 03:16 on the day after the tests'. It has 1 silenced
 // failure of `near_misses`, and 2 of a file whose name it masked whole.
 const history_by_older_masks = "cec5ebe0b2d9f60411f2ab7ee954b5d536152fdf89065e7de52c3e531b61cb94\n"
   + `{"outage":{"since":"2027-01-07T03:16:17.555326Z","reminded_at":"2027-01-07T03:16:17.555326Z",`

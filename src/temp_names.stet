@@ -109,7 +109,10 @@ fn read_name(line: [u8], at: Size) -> (List<[u8]>, Size) {
 fn without_additions(line: [u8], at: Size, folder: Folder) -> List<u8> {
   (pieces, end) = read_name(line, at)
   var name = copy pieces[0]
-  for piece in pieces[1..] {
+  for after_date in pieces[1..] {
+    // The mask leaves the Z of 20270106T060611Z.
+    has_zone = after_date is ['Z'] | ['Z', '.' | '-' | '_', ..]
+    piece = if has_zone { after_date[1..] } else { after_date }
     if name.is_empty() {
       name.extend(piece.strip_prefix("-") else piece.strip_prefix("_") else piece)
     } else {
