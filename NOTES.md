@@ -1,27 +1,20 @@
 # Notes
 
 ## Open questions about the spec
-- **Is a number masked where bash prints no words after it?** Bash leaves them out for a later part of a pipeline that ended just as the first did, and prints only `2423 | cat`. Taken not to be: the rule asks for words, and that line looks just like a row of a table, or a compiler's `12 | int x;`. So such a pipeline is still a CHANGED FAILURE on every run, unless it has `--mask '{n} |'`. Telling them apart would need a rule about the line above.
+There are none.
 
 ## Rules that must always hold
-1. A failure that I haven't seen is printed by the run in which it happens.
-2. Every failure that was kept from me is counted in exactly one later reminder or recovery notice.
+1. A failure that I haven't seen is printed by the run in which it happens. I've only seen it if an open incident was run with the same patterns, ended in the same way and had the same counted lines, apart from what's masked or skipped. Kept text always counts, and with no `--lines` so do the last 200 lines of each stream.
+2. Every failure that was kept from me is counted in exactly one later reminder or recovery notice, even if the patterns, the default for `--lines` or the built-in masks change in between. A change to the built-in masks leaves each failure that it doesn't touch with the fingerprint that it had, and an open incident that it does touch is announced once more at most.
 3. If the history is damaged, or can't be read or saved, I get the failure in full.
 4. A job that keeps failing reminds me at every interval, and a date far in the future can't silence it until then.
-5. I hear nothing when nothing has changed: another date, process number or temporary name isn't news, unless `--keep` says so.
-6. Trouble with the history never stops my job from running, and never changes its exit code.
-7. A run whose failure is silenced, or that succeeds with nothing to report, writes nothing to standard output or to standard error.
-8. Other users can't read my histories.
-9. With no `--lines`, a failure that differs from every open incident anywhere in the last 200 lines of either stream, apart from what's masked or skipped, is printed by the run in which it happens.
-10. No count is lost when an open incident's fingerprint changes with the default for `--lines`.
-11. With patterns, two failures are never taken for the same if their counted lines differ in kept text, or in text that no mask hides.
-12. An incident never silences a failure that was run with other patterns, and changing them loses no count.
-13. A printed failure has the job's whole output, with nothing masked or skipped.
-14. A history holds no pattern in readable form, and no readable output but each incident's summary.
-15. The first failure after a blip is printed as NEW FAILURE, even if it's the same trouble as before.
-16. Without `--blip`, or after an outage that lasted its time or longer, I get the recovery notice.
-17. A process that my job leaves behind is never killed or blocked for writing to its output.
-18. A change to the built-in masks leaves each failure that it doesn't touch with the fingerprint that it had. An open incident that it does touch is announced once more at most, and loses no count.
+5. I hear nothing when nothing has changed. Another date, process number or temporary name isn't news, unless `--keep` says so. A run whose failure is silenced, or that succeeds with nothing to report, writes nothing to standard output or to standard error.
+6. A success closes every incident, so the next failure is printed as NEW FAILURE, even if it's the same trouble after a blip. Without `--blip`, or after an outage that lasted its time or longer, I get the recovery notice.
+7. Trouble with the history never stops my job from running, and never changes its exit code.
+8. A printed failure has the job's whole output, with nothing masked or skipped.
+9. Other users can't read my histories.
+10. A history holds no pattern in readable form, and no readable output but each incident's summary.
+11. A process that my job leaves behind is never killed or blocked for writing to its output.
 
 ## Other rules
 These are settled, and so are the known limits among them.
@@ -32,20 +25,19 @@ These are settled, and so are the known limits among them.
 - A job that exits with 0 has succeeded, and its output is dropped, even on standard error.
 - A problem that comes back while its incident is open is silenced, even if another came in between.
 - An open incident whose fingerprint changes, by an upgrade, another `--lines` or other patterns, is announced once more, as CHANGED FAILURE. What was silenced under its old fingerprint is counted in the next reminder or recovery notice.
-- An incident from when the default for `--lines` was 20 is known only by its last 20 lines, and rule 9 doesn't cover the others. So a failure that prints just those, with nothing above them, is silenced and counted as that incident.
-- A success closes every incident, so the next failure is new.
+- An incident from when the default for `--lines` was 20 is known only by its last 20 lines, and rule 1 doesn't cover the others. So a failure that prints just those, with nothing above them, is silenced and counted as that incident.
 - A job has one reminder clock. A changed failure doesn't restart it, and a reminder counts all of the job's incidents.
 - A reminder is only sent by a run that fails, and shows that run's output.
 - A reminder closes the incidents that haven't recurred for a whole interval. One that returns later is announced again.
 - A clock that's set back by a whole interval or more from the last reminder brings one at once. One that's set back by less puts the reminder off by that much.
 - If the counted lines add up to more than 1 MiB, a masked number with another digit moves the cut, and is news.
 - Printing and saving can't be one step. A notice with counts is saved before it's printed, so it's never lost. If a run is cut off around the printing, the next run prints that same notice and says that it may be a repeat.
-- A silenced run that finds a notice left by an interrupted run prints that notice. Rule 2 wins over rule 7.
+- A silenced run that finds a notice left by an interrupted run prints that notice. Rule 2 wins over rule 5.
 
 ### Blips
 - A blip gets its RECOVERED notice if it has silenced failures that no reminder has counted. Rule 2 outranks `--blip`.
 - An outage is timed to the microsecond, though a notice shows only whole seconds.
-- Its two times are those that the history recorded. So it starts again after a damaged history, and a run that can't use the history neither starts nor ends it. What's left of a long outage after such damage can pass for a blip, in spite of rule 16.
+- Its two times are those that the history recorded. So it starts again after a damaged history, and a run that can't use the history neither starts nor ends it. What's left of a long outage after such damage can pass for a blip, in spite of rule 6.
 - The success that ends a blip still prints a warning about the history, or a notice that an interrupted run left.
 
 ### Patterns
@@ -107,5 +99,5 @@ These are settled, and so are the known limits among them.
 - `--timeout` doesn't stop a command in another process group, such as one that runs under timeout(1).
 - If hush dies of any other signal, such as SIGUSR1 or SIGALRM, the job gets SIGKILL, and nothing is printed.
 - A signal that hush's caller ignores, as nohup does SIGHUP, may not be ignored by the job.
-- Rule 17 needs a reader for each stream that's still open when hush stops reading. There's none if hush is killed before then, if /bin/sh or `cat` can't be started, or if something kills that `cat`. hush says nothing of that.
+- Rule 11 needs a reader for each stream that's still open when hush stops reading. There's none if hush is killed before then, if /bin/sh or `cat` can't be started, or if something kills that `cat`. hush says nothing of that.
 - Output beyond 4 MiB goes to an unnamed file in `$TMPDIR` or /tmp. If that can't be written or can't be private, it stays in memory.

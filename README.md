@@ -66,7 +66,7 @@ A fingerprint is made of the exit status and the last lines of standard error an
 
 - **Dates and times** in the usual numeric and English forms, Unix times within a week of now, and elapsed times such as `after 12 ms` and `in 1m 2s`.
 - **Process numbers:** the job's own, and those that the line marks, as in `sshd[812]:`, `[06:06:11] [812]:`, `pid=812`, `(node:812)` and `process 812 died`. The numbers in `failed to process 17 records`, `/api/process 500` and `exit code of child process: 2` are kept.
-- **The numbers in a shell's report of a killed command.** A word such as `Killed`, `Terminated` or `Broken pipe` marks a process number only where a shell puts one: first on the line, after `line 2:`, or after a first word that ends in a colon, such as `bash:`. So `web01 Terminated` and `Jobs failed: 1 Aborted: 0` are kept. The others like that are `Aborted`, `Bus error`, `Floating point exception`, `Hangup`, `Illegal instruction` and `Segmentation fault`. `Done`, `Exit 3` and any other signal's description mark one only after `line 2:`, or where the number is first on the line and `|` follows the words. So `250 Done` is kept, as is the 3 in `Exit 3`.
+- **The numbers in a shell's report of a killed command.** A word such as `Killed`, `Terminated` or `Broken pipe` marks a process number only where a shell puts one: first on the line, after `line 2:`, or after a first word that ends in a colon, such as `bash:`. So `web01 Terminated` and `Jobs failed: 1 Aborted: 0` are kept. The others like that are `Aborted`, `Bus error`, `Floating point exception`, `Hangup`, `Illegal instruction` and `Segmentation fault`. `Done`, `Exit 3` and any other signal's description mark one only after `line 2:`, or where the number is first on the line and `|` follows the words. So `250 Done` is kept, as is the 3 in `Exit 3`. Bash prints no words for a later part of a pipeline that ended just as the first did, only `2423 | cat`. That number is kept, so such a failure is printed on every run, unless you add `--mask '{n} |'`.
 - **Temporary names,** such as `tmp.Gq7xPb2LwA` and `data.812.tmp`, and a name directly in /tmp, /var/tmp, /dev/shm or `$TMPDIR`, unless it's as plain as `users.csv`, `Shard2.parquet` or `users-2027-01-06.csv`. In any other folder named tmp, such as /srv/app/tmp, a bare word such as `cache` is kept too. The copies that sed and rsync write beside a file, such as `sedGq7xPb` and `.users.csv.Gq7xPb`, lose their random part. MySQL's tables, such as `#sql_4f2_0.MYI`, are masked in all of those folders.
 
 A name that's kept stays kept with a date, a `*`, an `@` or an accented letter added before its extension, as in `/tmp/db1-2027-01-06.sql` and `/tmp/users-*.csv`. Only the date is masked. Outside temporary folders, a plain name followed by `.tmp.` and only lower-case words is kept, as `analytics.tmp.orders` is. **Names are a guess,** with these limits:
