@@ -160,3 +160,30 @@ test "with patterns, a fingerprint changes exactly with the text that's kept or 
     expect (request_fingerprint(other) == request_fingerprint(a)) == (other == a)
   }
 }
+
+// This has something for each built-in mask, and for each kind of pattern.
+const noisy_stderr = "2027-01-06 06:06:11 db[812]: no /tmp/x7Gq after 12 ms\nretrying\n"
+const noisy_stdout = "request 7c-5a  denied for 2027-01-05\n"
+
+// Returns the fingerprint, and then each line's hash.
+fn hashes_of(failure: Ending) -> List<Text> {
+  [copy failure.fingerprint] + failure.lines.map(line => line.hash)
+}
+
+// Histories hold these, so an edit that changes one has every such incident announced again.
+test "fingerprints and line hashes are those that are already saved" {
+  (mask, keep) = (copy `request {word}`.bytes, copy `for {word}`.bytes)
+  patterns = Patterns.new([mask], skip: [copy "retrying".bytes], keep: [keep])
+
+  expect hashes_of(ending(noisy_stderr, noisy_stdout)) == [
+    "bac5e5dae80483e14d93e803c40330d7",
+    "f013887598d63aae7416e588a0c09e24",
+    "7b6ca78439b3b19c59ea3a69468caff3",
+    "0804986f2592fa3575bdbcdf4f4c238a",
+  ]
+  expect hashes_of(ending(noisy_stderr, noisy_stdout, patterns: patterns)) == [
+    "a7c211cefe2abe201dafa9cf795fe077",
+    "aafc9306779526a0ae9934c13dad1d8c",
+    "d2aa90f77114657d4251457aa3cd8154",
+  ]
+}
