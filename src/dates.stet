@@ -1,5 +1,6 @@
 // Finds dates and times in a line of a job's output. Each function takes a position in the line,
 // and returns where the thing that starts there ends, or none if there isn't one.
+import ./scanning { digits, is_inside_run }
 
 // In a shape, these letters stand for a field:
 //
@@ -45,7 +46,6 @@ const months =
 const weekdays = "Monday Tuesday Wednesday Thursday Friday Saturday Sunday"
 const zones = "UTC GMT BST WET WEST CET CEST EET EEST EST EDT CST CDT MST MDT PST PDT AEST AEDT"
 
-const digits = ascii_set("0123456789")
 const letters = ascii_set_where(c => c is 'a'..='z' | 'A'..='Z')
 
 // Finds a date, with the weekday before it and the time after it if it has them.
@@ -197,12 +197,6 @@ fn shape_end(line: [u8], at: Size, shape: Str) -> Size? {
   var end = at
   for field in shape.bytes { end = try field_end(line, end, field) }
   if is_inside_run(line, end) { none } else { end }
-}
-
-// Whether `at` is between two digits, or between two letters.
-pub fn is_inside_run(line: [u8], at: Size) -> Bool {
-  (some(before), some(after)) = (line.get(at - 1), line.get(at)) else return false
-  (before.is_digit() and after.is_digit()) or (before.is_letter() and after.is_letter())
 }
 
 fn field_end(line: [u8], at: Size, field: u8) -> Size? {

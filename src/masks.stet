@@ -1,7 +1,7 @@
 // Replaces the parts of a line that differ between two runs with the same trouble.
 import ./dates
-import ./pattern { Span }
 import ./pids
+import ./scanning { Span, is_inside_run }
 import ./temp_names
 
 // What's known about a run, which helps to tell those parts from the rest.
@@ -66,7 +66,7 @@ pub fn with_narrow_gaps(line: [u8]) -> List<u8> {
 
 fn match_at(line: [u8], at: Size, context: Context, last_time_end: Size?) -> Match? {
   if temp_names.random_suffix_end(line, at) is some(end) { return Match { end, mask: "<temp>" } }
-  if dates.is_inside_run(line, at) { return none }
+  if is_inside_run(line, at) { return none }
   if temp_names.temp_name_end(line, at, context.temp_folder) is some(end) {
     return Match { end, mask: "<temp>" }
   }

@@ -1,7 +1,8 @@
 // Applies the patterns that say what's noise in a job's output, and what's news.
 import codec
 import ./masks
-import ./pattern { Pattern, Span }
+import ./pattern { Pattern }
+import ./scanning { Span }
 
 // Reads a pattern so that any gap in it matches any gap in a line.
 pub fn parse(text: [u8]) -> Pattern { Pattern.new(masks.with_narrow_gaps(text)) }

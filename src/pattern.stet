@@ -1,4 +1,5 @@
 // Reads one pattern of --mask, --skip or --keep, and finds it in a line.
+import ./scanning { Span }
 
 table Wildcard | text: Str {
   number       | `{n}`
@@ -52,7 +53,6 @@ pub fn Pattern.has_endless_wildcard(self) -> Bool {
   false
 }
 
-pub data Span { start: Size, end: Size }
 pub data Match { whole: Span, wildcards: List<Span> }
 
 // Returns the matches from left to right. They don't overlap, and none is empty.

@@ -1,7 +1,7 @@
 // Finds process numbers in a line of a job's output. A number is only taken for one if its
 // surroundings say so, since masking an error code would hide a new problem.
+import ./scanning { digits }
 
-const digits = ascii_set("0123456789")
 const lower_letters = ascii_set_where(c => c is 'a'..='z')
 const word_bytes = ascii_set_where(c => c is 'a'..='z' | 'A'..='Z' | '0'..='9')
 

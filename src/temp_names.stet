@@ -1,6 +1,7 @@
 // Finds the names of temporary files in a line of a job's output.
 import unicode
 import ./dates
+import ./scanning { digits, is_inside_run }
 
 const usual_folders: List<Text> = ["/tmp", "/var/tmp", "/dev/shm"]
 const opening_quotes: List<Text> = ["‘", "“", "„", "«", "»", "「"]
@@ -14,7 +15,6 @@ const long_extensions: List<Text> = [
 // mkstemp fills in this many letters and digits.
 const random_suffix_bytes = 6
 
-const digits = ascii_set("0123456789")
 const name_bytes = ascii_set_where(c => c is 'a'..='z' | 'A'..='Z' | '0'..='9' | '_' | '-' | '.')
 const random_bytes = ascii_set_where(c => c is 'a'..='z' | 'A'..='Z' | '0'..='9' | '_')
 const plain_bytes = ascii_set_where(c => c is 'a'..='z' | '_' | '-')
@@ -91,7 +91,7 @@ fn read_name(line: [u8], at: Size) -> (List<[u8]>, Size) {
   while line.get(end) is some(byte)
       and name_bytes.has(byte)
       and not line[end..].starts_with("...") {
-    may_start_date = byte.is_digit() and not dates.is_inside_run(line, end)
+    may_start_date = byte.is_digit() and not is_inside_run(line, end)
     if may_start_date and dates.date_end(line, end) is some(after_date) {
       pieces.push(line[start..end])
       (start, end) = (after_date, after_date)
