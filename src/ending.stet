@@ -3,7 +3,7 @@ import codec
 import printf
 import sha256 { Sha256 }
 import ./capture { Capture }
-import ./job { Run }
+import ./job { Run, Status }
 import ./masks
 import ./noise { Patterns }
 
@@ -17,20 +17,50 @@ pub data Ending {
 // line is new.
 pub data Line { text: List<u8>, hash: Text }
 
+// A fingerprint has two forms, and a run has the second exactly if it has patterns.
+// - The original form takes just a stream's last 1 MiB, even from the middle of a line, and leaves
+//   each built-in mask's own text, such as "<date>". It has to stay so, since histories from before
+//   there were patterns have to silence what they did.
+// - Patterns need another. They could miss a line that has lost its start, so that line is taken
+//   whole. And what they hide may touch what a built-in mask does, so all hidden parts look alike.
+type Form = original | with_patterns
+
+fn Form.of(patterns: Patterns) -> Form {
+  if patterns.is_empty() { :original } else { :with_patterns }
+}
+
+// Returns the part of a stream that the lines are taken from.
+fn Form.tail(self, output: Capture) -> [u8] {
+  match self {
+    :original => output.tail()
+    :with_patterns => output.uncut_tail()
+  }
+}
+
+// Returns a line as it goes into the fingerprint.
+fn Form.mask(self, line: [u8], context: masks.Context, patterns: Patterns) -> List<u8> {
+  match self {
+    :original => masks.mask(line, context)
+    :with_patterns => patterns.mask(line, context)
+  }
+}
+
 const hash_bytes = 16
 const summary_bytes = 160
 
 // Each stream has last lines of its own. A program often flushes its standard output as it exits,
 // and in one merged stream that would push its error message out of the ending.
 pub fn of_run(run: Run, line_count: Size, context: masks.Context, patterns: Patterns) -> Ending {
+  form = Form.of(patterns)
+  (stderr, stdout) = (form.tail(run.stderr), form.tail(run.stdout))
   var hash = Sha256.new(), lines = List<Line>()
   hash.add(patterns.key)
   hash.add("{run.status.describe()}\n")
-  for index, stream in [tail_of(run.stderr, patterns), tail_of(run.stdout, patterns)] {
+  for index, stream in [stderr, stdout] {
     var line_start = Sha256.new()
     line_start.add("{patterns.key}stream {index}\n")
     for text in last_lines(stream, line_count, patterns) {
-      masked = patterns.mask(text, context)
+      masked = form.mask(text, context, patterns)
       hash.add(masked)
       hash.add("\n")
       lines.push(Line { text, hash: short_hex(line_start.digest_with(masked)) })
@@ -39,7 +69,8 @@ pub fn of_run(run: Run, line_count: Size, context: masks.Context, patterns: Patt
     hash.add("\n")  // No line is blank, so this marks the end of the stream.
   }
 
-  Ending { fingerprint: short_hex(hash.digest()), summary: summary_of(run, patterns), lines }
+  summary = summary_of(run.status, stderr, stdout, patterns)
+  Ending { fingerprint: short_hex(hash.digest()), summary, lines }
 }
 
 fn short_hex(digest: [u8; 32]) -> Text { codec.hex(digest[..hash_bytes]) }
@@ -61,20 +92,12 @@ pub fn Ending.new_lines(self, earlier_hashes: [Text]) -> List<Line> {
   if new_lines.size < @lines.size { new_lines } else { [] }
 }
 
-fn summary_of(run: Run, patterns: Patterns) -> Text {
-  status = run.status.describe()
-  lines = last_lines(tail_of(run.stdout, patterns), 1, patterns)
-    + last_lines(tail_of(run.stderr, patterns), 1, patterns)
-  line = lines.last() else return status
+fn summary_of(status: Status, stderr: [u8], stdout: [u8], patterns: Patterns) -> Text {
+  lines = last_lines(stdout, 1, patterns) + last_lines(stderr, 1, patterns)
+  line = lines.last() else return status.describe()
   shown = line.first_items(summary_bytes).trim_partial_char().utf8_lossy()
   ellipsis = if line.size > summary_bytes { "..." } else { "" }
-  "{status}: {printf.replace_control_chars(shown)}{ellipsis}"
-}
-
-// A pattern could miss a line that has lost its start. With none, saved fingerprints depend on the
-// cut being where it always was.
-fn tail_of(output: Capture, patterns: Patterns) -> [u8] {
-  if patterns.is_empty() { output.tail() } else { output.uncut_tail() }
+  "{status.describe()}: {printf.replace_control_chars(shown)}{ellipsis}"
 }
 
 // Returns the last `count` lines that aren't blank or skipped, trimmed and in order.

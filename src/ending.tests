@@ -128,6 +128,12 @@ test "a line is still skipped if the last 1 MiB starts in the middle of it" {
     == ending(line, patterns: patterns).fingerprint
 }
 
+test "with no patterns, only the built-in masks apply, under their own names" {
+  (patterns, context) = (Patterns.new(), masks.Context { now: Moment.epoch() })
+  expect Form.of(patterns).mask("2027-01-06 pid  812", context, patterns).utf8_lossy()
+    == "<date> pid <pid>"
+}
+
 test "with no patterns, nothing above the last 1 MiB counts" {
   tail = "x".repeat(1 << 20)
   expect fingerprint("a{tail}") == fingerprint("b{tail}")

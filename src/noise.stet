@@ -44,11 +44,8 @@ fn has_match(patterns: [Pattern], line: [u8]) -> Bool {
   patterns.any(each => not each.matches(line).is_empty())
 }
 
-// Returns the line as it goes into a fingerprint.
+// Hides what the built-in masks and --mask find in a line, apart from what --keep does.
 pub fn Patterns.mask(self, printed: [u8], context: masks.Context) -> List<u8> {
-  // Saved fingerprints depend on this form, in which each built-in mask leaves its own name.
-  if @is_empty() { return masks.mask(printed, context) }
-
   line = masks.with_narrow_gaps(printed)
   var hidden = masks.find(line, context).map(found => found.span)
   for each in @masks {

@@ -32,10 +32,6 @@ test "hidden parts that touch or overlap count as one, whichever masks hid them"
   expect patterns([`id {n}`, `1{word}`]).shown("id 1x.") == "id #."
 }
 
-test "with no patterns, only the built-in masks apply, under their own names" {
-  expect patterns().shown("2027-01-06 pid  812") == "<date> pid <pid>"
-}
-
 test "a line is skipped if it has a match as it was printed" {
   skipping = patterns([`try {n}`], skip: ["retrying", "try 2 on 2027-01-06"])
   expect skipping.is_skipped(each("retrying", "not retrying now", "try\t2  on 2027-01-06"))
