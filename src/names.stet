@@ -16,10 +16,11 @@ const long_extensions: List<Text> = [
   "sha256", "socket", "sqlite", "sqlite3",
 ]
 
-pub const word_bytes = ascii_set_where(c => c is 'a'..='z' | '_' | '-')
+// A plain name's words and its short extensions are made of these.
+pub const plain_bytes = ascii_set_where(c => c is 'a'..='z' | '_' | '-')
 
 pub fn is_extension(part: [u8]) -> Bool {
-  (part.size <= 4 and part.skip(0, word_bytes) == part.size)
+  (part.size <= 4 and part.skip(0, plain_bytes) == part.size)
     or long_extensions.any(known => known.bytes == part)
 }
 

@@ -1,23 +1,25 @@
-// Finds the names of temporary files in a line of a job's output.
-import ./names { Name, is_extension, name_bytes, word_bytes }
+// Decides which names in a line of a job's output are temporary. src/names.stet reads a name, and
+// src/temp_folders.stet says what it's in. A name is masked:
+// - in a temporary folder, such as /tmp, unless it's as plain as "users.csv" and doesn't start as
+//   mktemp's or Python's names do
+// - in a namesake, such as /srv/app/tmp, unless it's plain or a bare word, such as "cache"
+// - in any folder, if it's marked as temporary, as "tmp.Gq7xPb2LwA" and "data.812.tmp" are
+//
+// MySQL's tables have a rule of their own, and so do the copies that sed and rsync write.
+import ./names { Name, is_extension, name_bytes, plain_bytes }
 import ./scanning { digits }
-
-const usual_folders: List<Text> = ["/tmp", "/var/tmp", "/dev/shm"]
-const opening_quotes: List<Text> = ["‘", "“", "„", "«", "»", "「"]
+import ./temp_folders { Folder }
 
 // mkstemp fills in this many letters and digits.
 const random_suffix_bytes = 6
 
 const random_bytes = ascii_set_where(c => c is 'a'..='z' | 'A'..='Z' | '0'..='9' | '_')
 
-// What a name is directly in. A namesake, such as /srv/app/tmp, often has lasting names too.
-type Folder = temporary | namesake | other
-
 // Returns the end of the temporary name that starts at `at`, if there is one. That's one part of a
 // path, so the rest still tells "/tmp/x7Gq/users.csv" from "/tmp/x7Gq/orders.csv".
 pub fn temp_name_end(line: [u8], at: Size, temp_folder: Str?) -> Size? {
   word = try names.first_word(line, at)
-  folder = folder_before(line[..at], temp_folder)
+  folder = temp_folders.folder_before(line[..at], temp_folder)
 
   // Most words on a line stop here, before they're read as names.
   if folder is :other and not word.contains("tmp") { return none }
@@ -78,38 +80,6 @@ fn is_random_suffix(part: [u8]) -> Bool {
     and (part.first() is some('A'..='Z') or not is_words(part))
 }
 
-fn folder_before(before: [u8], temp_folder: Str?) -> Folder {
-  if not before.ends_with("/") { return :other }
-  path = without_last_slashes(before)
-  var leads = usual_folders.filter_map(usual => path.strip_suffix(usual))
-  own = without_last_slashes(temp_folder else "")
-  if not own.is_empty() and path.strip_suffix(own) is some(lead) { leads.push(lead) }
-
-  if leads.is_empty() {
-    :other
-  } else if leads.all(ends_inside_path) {
-    :namesake
-  } else {
-    :temporary
-  }
-}
-
-// Shortens /tmp/, /tmp// and /tmp/./ to /tmp.
-fn without_last_slashes(folder: [u8]) -> [u8] {
-  var path = folder
-  while (path.strip_suffix("/") else path.strip_suffix("/.")) is some(shorter) { path = shorter }
-  path
-}
-
-fn ends_inside_path(text: [u8]) -> Bool {
-  last = text.last() else return false
-  if last >= 0x80 {
-    return not opening_quotes.any(quote => text.ends_with(quote))
-  }
-
-  name_bytes.has(last) or last is '~' | '}'
-}
-
 // Whether a name is temporary in any folder: mktemp's "tmp.Gq7xPb2LwA", Python's "tmpk3_9xw1z", or
 // a copy that's being written, as in "data.4711.tmp" and "data.tmp.4711". A table's name such as
 // "tmp_invoice" or "tmp.customers" isn't, unless it has just the ten letters that mktemp uses.
@@ -127,7 +97,7 @@ fn has_tmp_among_words(name: [u8]) -> Bool {
   not lead.is_empty()
     and lead.split('.').all(part => is_words(part) or is_extension(part))
     and not rest.is_empty()
-    and rest.all(byte => word_bytes.has(byte) or byte == '.')
+    and rest.all(byte => plain_bytes.has(byte) or byte == '.')
 }
 
 // Returns what follows "tmp." or "tmp", if it's as long as mktemp or Python would make it.
@@ -150,7 +120,7 @@ fn is_plain(name: [u8]) -> Bool {
 // Lower-case words, which may start with a capital and end in one or two digits, as "Shard_12"
 // does.
 fn is_words(text: [u8]) -> Bool {
-  words_end = text.skip(if text.first() is some('A'..='Z') { 1 } else { 0 }, word_bytes)
+  words_end = text.skip(if text.first() is some('A'..='Z') { 1 } else { 0 }, plain_bytes)
   max_digits = if words_end == 0 { 0 } else { 2 }
   text.skip(words_end, digits) == text.size and text.size - words_end <= max_digits
 }
