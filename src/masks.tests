@@ -392,13 +392,13 @@ test "a signal's name marks a number only where a shell puts one" (word: Word, n
   }
 }
 
-test "any other ending marks a number only after a line's number, or in a pipeline" (
+test "any other outcome marks a number only after a line's number, or in a pipeline" (
   word: Word,
   number: Pid,
   code: u8,
 ) {
   name = "x{spelled(word)}"
-  endings: List<Text> = [
+  outcomes: List<Text> = [
     "Done",
     "Done({code})",
     "Exit {code}",
@@ -411,18 +411,18 @@ test "any other ending marks a number only after a line's number, or in a pipeli
     "File size limit exceeded",
   ]
 
-  for ending in endings {
-    for template in ["./@: line 2: # {ending} @", "# {ending} | @", "# {ending}| @"] {
+  for outcome in outcomes {
+    for template in ["./@: line 2: # {outcome} @", "# {outcome} | @", "# {outcome}| @"] {
       line = template.replace("@", name)
       expect masked_by_words(line.replace("#", "{number}")) == line.replace("#", "<pid>")
     }
 
     for rest in ["", " {name}", " {name} | cat"] {
-      expect masked_by_words("{number} {ending}{rest}") == "{number} {ending}{rest}"
+      expect masked_by_words("{number} {outcome}{rest}") == "{number} {outcome}{rest}"
     }
 
     for lead in other_leads[..] + ["@: "] {
-      line = "{lead.replace("@", name)}{number} {ending} | cat"
+      line = "{lead.replace("@", name)}{number} {outcome} | cat"
       expect masked_by_words(line) == line
     }
   }

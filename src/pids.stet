@@ -30,52 +30,6 @@ const non_plurals: List<Text> = [
   "runs", "seems", "status", "uses", "waits", "was",
 ]
 
-// What a shell prints after the number of a child that a signal has ended.
-const signal_messages: List<Text> = [
-  "Aborted",
-  "Bus error",
-  "Broken pipe",
-  "Floating point exception",
-  "Hangup",
-  "Illegal instruction",
-  "Killed",
-  "Segmentation fault",
-  "Terminated",
-]
-
-// What else bash prints there, for the other signals and for the rest of a pipeline. A # is a
-// number. The first that fits is used, so longer ones come first.
-const other_endings: List<Text> = [
-  "Done(#)",
-  "Done",
-  "Exit #",
-  "Alarm clock",
-  "Arithmetic exception",
-  "Bad system call",
-  "Child exited",
-  "Child process status",
-  "Continued",
-  "CPU time limit exceeded",
-  "File size limit exceeded",
-  "Interrupt",
-  "I/O possible",
-  "Power failure",
-  "Profiling timer expired",
-  "Quit",
-  "Real-time signal #",
-  "Stack fault",
-  "Stopped (signal)",
-  "Stopped (tty input)",
-  "Stopped (tty output)",
-  "Stopped",
-  "Trace/breakpoint trap",
-  "Unknown signal #",
-  "Urgent I/O condition",
-  "User defined signal #",
-  "Virtual timer expired",
-  "Window changed",
-]
-
 // Returns the end of the process number that starts at `at`, if there is one. `time_end` is where
 // the last date or time before it ends, with any square brackets around it.
 pub fn pid_end(line: [u8], at: Size, job_pid: Int?, time_end: Size?) -> Size? {
@@ -89,8 +43,7 @@ pub fn pid_end(line: [u8], at: Size, job_pid: Int?, time_end: Size?) -> Size? {
     or is_field_value(before)
     or is_log_tag(before, number, after, time_end)
     or follows_process_word(before, after)
-    or is_signal_report(before, after)
-    or is_bash_report(before, after)
+    or is_shell_report(before, after)
     or is_tool_prefix(before, after)
     or (job_pid is some(pid) and number.to_int() == pid)
   if is_pid { end } else { none }
@@ -119,46 +72,106 @@ fn is_tool_prefix(before: [u8], after: [u8]) -> Bool {
     or (before == "==".bytes and after.starts_with("=="))
 }
 
-// As in "812 Killed", "bash: 812 Killed" and "job: line 3: 812 Killed", but not "web01 Terminated"
-// or "errno: 32 Broken pipe".
-fn is_signal_report(before: [u8], after: [u8]) -> Bool {
-  after.starts_with(" ")
-    and signal_messages.any(text => after[1..].starts_with(text))
-    and (before.is_empty() or is_shell_name(before) or ends_in_line_number(before))
-    and not has_label(before, label_separators, code_labels)
+// A shell reports a dead command by its process number and then its outcome, as in "812 Killed" and
+// "job: line 2: 812 Exit 3 dump". This is where on a line a shell puts that number.
+type Place = line_start | after_shell_name | after_line_number
+
+// A telltale outcome is enough in any of those places. The others may be everyday words, as in
+// "250 Done", so they need a line's number before them, or the rest of a pipeline after them.
+table marks_pid(place: Place, is_telltale: Bool, is_in_pipeline: Bool) -> Bool {
+  _                  | true | _    => true
+  :after_line_number | _    | _    => true
+  :line_start        | _    | true => true
+  _                  | _    | _    => false
 }
 
-// As in "job: line 2: 812 Exit 3 dump" and "813 Done | cat", but not "250 Done". These are everyday
-// words, so they need more around them than a signal's message does.
-fn is_bash_report(before: [u8], after: [u8]) -> Bool {
-  if not before.is_empty() and not ends_in_line_number(before) { return false }
-  rest = strip_other_ending(after) else return false
-  command = rest.strip_prefix(" (core dumped)") else rest
-  not before.is_empty() or command.trim_start().starts_with("|")
+// A # is a number. The first outcome that fits is used, so longer ones come first.
+table Outcome         | words: Str                 | is_telltale: Bool {
+  aborted             | "Aborted"                  | true
+  bus_error           | "Bus error"                | true
+  broken_pipe         | "Broken pipe"              | true
+  floating_point      | "Floating point exception" | true
+  hangup              | "Hangup"                   | true
+  illegal_instruction | "Illegal instruction"      | true
+  killed              | "Killed"                   | true
+  segmentation_fault  | "Segmentation fault"       | true
+  terminated          | "Terminated"               | true
+  done_with_code      | "Done(#)"                  | false
+  done                | "Done"                     | false
+  exit                | "Exit #"                   | false
+  alarm_clock         | "Alarm clock"              | false
+  arithmetic          | "Arithmetic exception"     | false
+  bad_system_call     | "Bad system call"          | false
+  child_exited        | "Child exited"             | false
+  child_status        | "Child process status"     | false
+  continued           | "Continued"                | false
+  cpu_time_limit      | "CPU time limit exceeded"  | false
+  file_size_limit     | "File size limit exceeded" | false
+  interrupt           | "Interrupt"                | false
+  io_possible         | "I/O possible"             | false
+  power_failure       | "Power failure"            | false
+  profiling_timer     | "Profiling timer expired"  | false
+  quit                | "Quit"                     | false
+  real_time_signal    | "Real-time signal #"       | false
+  stack_fault         | "Stack fault"              | false
+  stopped_by_signal   | "Stopped (signal)"         | false
+  stopped_for_input   | "Stopped (tty input)"      | false
+  stopped_for_output  | "Stopped (tty output)"     | false
+  stopped             | "Stopped"                  | false
+  trap                | "Trace/breakpoint trap"    | false
+  unknown_signal      | "Unknown signal #"         | false
+  urgent_io           | "Urgent I/O condition"     | false
+  user_signal         | "User defined signal #"    | false
+  virtual_timer       | "Virtual timer expired"    | false
+  window_changed      | "Window changed"           | false
 }
 
-// Returns what follows a space and one of `other_endings`. Bash may run a long one straight into
-// the command, but a single word has to be whole.
-fn strip_other_ending(after: [u8]) -> [u8]? {
-  text = try after.strip_prefix(" ")
-  for ending in other_endings {
-    (words, after_number) = ending.cut('#')
-    var rest = text.strip_prefix(words) else continue
-    if after_number is some(close) {
-      end = rest.skip(0, digits)
-      if end == 0 { continue }
-      rest = rest[end..].strip_prefix(close) else continue
-    }
-
-    if ending.has(' ') or rest.skip(0, word_bytes) == 0 { return rest }
+fn is_shell_report(before: [u8], after: [u8]) -> Bool {
+  place = place_after(before) else return false
+  text = after.strip_prefix(" ") else return false
+  for outcome in Outcome.all {
+    rest = outcome.strip_from(text) else continue
+    command = rest.strip_prefix(" (core dumped)") else rest
+    return marks_pid(place, outcome.is_telltale, command.trim_start().starts_with("|"))
   }
 
-  none
+  false
 }
 
-// Whether text is one word and a colon, as "bash: " is.
+// Returns what follows this outcome, if `text` starts with it. Bash may run a long one straight
+// into the command, but a single everyday word has to be whole.
+fn Outcome.strip_from(self, text: [u8]) -> [u8]? {
+  (lead, after_number) = @words.cut('#')
+  var rest = try text.strip_prefix(lead)
+  if after_number is some(close) {
+    end = rest.skip(0, digits)
+    if end == 0 { return none }
+    rest = try rest[end..].strip_prefix(close)
+  }
+
+  may_run_on = @is_telltale or @words.has(' ')
+  if may_run_on or rest.skip(0, word_bytes) == 0 { rest } else { none }
+}
+
+// Returns none if no shell would put a number there, as in "web01 Terminated".
+fn place_after(before: [u8]) -> Place? {
+  if before.is_empty() {
+    :line_start
+  } else if is_shell_name(before) {
+    :after_shell_name
+  } else if ends_in_line_number(before) {
+    :after_line_number
+  } else {
+    none
+  }
+}
+
+// Whether text is one word and a colon, as "bash: " is. In "errno: 32 Broken pipe", that word names
+// a code.
 fn is_shell_name(text: [u8]) -> Bool {
-  text.strip_suffix(": ") is some(name) and name.find_last(' ') is none
+  text.strip_suffix(": ") is some(name)
+    and name.find_last(' ') is none
+    and not has_label(text, label_separators, code_labels)
 }
 
 // As "./job: line 2: " does.
