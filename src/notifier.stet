@@ -54,6 +54,21 @@ spec fn is_recovery_from(notice: Notice, outage: Outage) -> Bool {
   notice.kind is :recovery and notice.outage == outage
 }
 
+spec fn is_notice_printed(notice: Notice) -> Bool {
+  any Report.print_notice(_, printed, _) returned _ { printed == notice }
+}
+
+spec fn is_recovery_printed(outage: Outage) -> Bool {
+  any Report.print_notice(_, notice, _) returned _ { is_recovery_from(notice, outage) }
+}
+
+// A reminder was printed that counts this many silenced failures.
+spec fn is_reminder_printed(count: Int) -> Bool {
+  any Report.print_notice(_, notice, _) returned _ {
+    notice.kind is :reminder and silenced_in(notice.outage) == count
+  }
+}
+
 // The outage needs no notice, by the clock that this run read.
 spec fn has_ended_quietly(outage: Outage, blip: Duration?) -> Bool {
   any Clock.now() returned now { ends_quietly(outage, now, blip) }
@@ -83,7 +98,8 @@ pub fn report_failure(
     if History.record_failure returned :new | :changed { Report.print_failure returned _ }
   }
 
-  // A damaged history silences nothing.
+  // A damaged history silences nothing. The claim that a failure is printed or counted leaves the
+  // order open. This one adds that it's printed after the damage has been found.
   claim if succeeds {
     after Store.load(_) returned none { Report.print_failure returned _ }
   }
@@ -120,12 +136,7 @@ pub fn report_failure(
   // If the clock is an interval or more from the last reminder, one is printed with every count.
   claim if succeeds and not has_store_failed() {
     after Store.load(_) returned some(loaded) {
-      if loaded.outage is some(outage) {
-        (any Clock.now() returned now { -interval < now - outage.reminded_at < interval })
-          or any Report.print_notice(_, notice, _) returned _ {
-            notice.kind is :reminder and silenced_in(notice.outage) == silenced_in(outage)
-          }
-      }
+      is_recent(loaded, interval) or is_reminder_printed(loaded.uncounted())
     }
   }
 
@@ -169,7 +180,7 @@ pub fn report_success(edit report: Report, store: Store, blip: Duration?) {
   claim if succeeds and not has_store_failed() {
     after Store.load(_) returned some(loaded) {
       if loaded.outage is some(outage) and not has_ended_quietly(outage, blip) {
-        any Report.print_notice(_, notice, _) returned _ { is_recovery_from(notice, outage) }
+        is_recovery_printed(outage)
       }
     }
   }
@@ -180,7 +191,7 @@ pub fn report_success(edit report: Report, store: Store, blip: Duration?) {
       and every Store.load(_) returned loaded {
         if loaded?.outage is some(outage) and not has_ended_quietly(outage, blip) {
           (any notice in saved.unsent { is_recovery_from(notice, outage) })
-            or any Report.print_notice(_, notice, _) returned _ { is_recovery_from(notice, outage) }
+            or is_recovery_printed(outage)
         }
       }
   }
@@ -219,12 +230,11 @@ pub fn report_success(edit report: Report, store: Store, blip: Duration?) {
 // Loads the history, and prints any notices that an earlier run left in it. An empty history
 // replaces a damaged one, so any failure is then new.
 fn resume(edit report: Report, store: Store) -> History {
+  // The outage is as it was saved, and every notice that was left is printed.
   claim if succeeds {
     after Store.load(_) returned loaded {
       if loaded is some(saved) {
-        result.outage == saved.outage and every notice in saved.unsent {
-          any Report.print_notice(_, printed, _) returned _ { printed == notice }
-        }
+        result.outage == saved.outage and every notice in saved.unsent { is_notice_printed(notice) }
       }
     }
   }
@@ -250,17 +260,12 @@ fn save_and_print_notices(edit report: Report, store: Store, take history: Histo
 
   // A notice only leaves the file once it has been printed.
   claim before Store.save(_, saved) {
-    every notice in (old history).unsent {
-      saved.unsent.has(notice)
-        or any Report.print_notice(_, printed, _) returned _ { printed == notice }
-    }
+    every notice in (old history).unsent { saved.unsent.has(notice) or is_notice_printed(notice) }
   }
 
   // Every notice is printed.
   claim if succeeds {
-    every notice in (old history).unsent {
-      any Report.print_notice(_, printed, _) returned _ { printed == notice }
-    }
+    every notice in (old history).unsent { is_notice_printed(notice) }
   }
 
   store.save(history)
@@ -271,9 +276,7 @@ fn save_and_print_notices(edit report: Report, store: Store, take history: Histo
 
 fn print_notices(edit report: Report, notices: [Notice], is_late: Bool) {
   claim if succeeds {
-    every notice in notices {
-      any Report.print_notice(_, printed, _) returned _ { printed == notice }
-    }
+    every notice in notices { is_notice_printed(notice) }
   }
 
   for notice in notices { report.print_notice(notice, is_late) }
