@@ -31,6 +31,73 @@ fn backup_ends(code: Int, stderr: Str = "", stdout: Str = "") {
   Exec.register("backup", Script { code, steps: [:stdout(stdout), :stderr(stderr)] })
 }
 
+// Runs `backup` once with this ending, and returns what was printed.
+fn run_backup(code: Int, stderr: Str = "", options: Str = "") -> Text {
+  backup_ends(code, stderr)
+  result = run_command("{options} backup")
+  expect result.exit_code == code and result.stderr == ""
+  result.stdout
+}
+
+// Returns what's printed for the second of two failures.
+fn report_after(first: Str, second: Str, options: Str = "") -> Text {
+  expect run_backup(1, first, options).starts_with("NEW FAILURE")
+  run_backup(1, second, options)
+}
+
+// Runs `backup` with nobody to read what hush prints, and returns the exit code.
+fn run_without_reader() -> Int? {
+  process = start_command("backup")
+  process.close_output()
+  process.wait_for_exit(1m)
+}
+
+// Expects a command line to be refused for this option, without running the job.
+fn expect_refusal(option: Str, value: Str) {
+  result = run_command("--state state --name import {option} '{value}' backup")
+  expect result.exit_code == 2 and result.stdout == "" and Exec.calls.is_empty()
+  expect result.stderr.lines()[0].contains(option)
+}
+
+// Returns the path of the only state file that has this extension.
+fn state_file(extension: Str) -> Text {
+  [name] = io.list_names(state_folder).filter(name => name.ends_with(extension))
+    else panic("there's one such file")
+  "{state_folder}/{name}"
+}
+
+// The end of a report that has all of the output of `run_backup(1, "disk full")`.
+const full_failure = "Ended with: exit code 1\n\n--- standard error ---\ndisk full\n"
+
+// Returns the lines of a report's section on what's new.
+fn listed_as_new(printed: Str) -> List<Text> {
+  (_, some(below)) = printed.cut_text("\n--- new since the last failure ---\n") else return []
+  below.cut_text("\n\n").0.lines().map(line => "{line}")
+}
+
+// Adds up the silenced failures that the notices in a text count. A notice that's marked as a
+// possible repeat is left out if the same one came earlier.
+fn counted_in(printed: Str) -> Int {
+  var notices = List<Text>()
+  lines = printed.lines()
+  for at, line in lines {
+    if not line.starts_with("Failures: ") { continue }
+    notice = "{line} {lines[at - 1]}"
+    is_repeat = lines[at - 2].ends_with("may be a repeat.") and notices.has(notice)
+    if not is_repeat { notices.push(notice) }
+  }
+
+  notices.sum(notice => notice.words().get(4)?.to_int() else panic("that word is the count"))
+}
+
+const null_pointer = "java.lang.NullPointerException"
+
+// Returns a message with 60 stack frames below it.
+fn with_frames(message: Str) -> Text {
+  frames = List.filled_by(60, i => "\tat org.example.Step{i + 1}.run(Step{i + 1}.java:{i + 11})\n")
+  "{message}\n{frames.join("")}"
+}
+
 test "a job that succeeds is silent, whatever it prints" {
   with_tool(() => {
     backup_ends(0, stderr: "a warning\n", stdout: "done\n")
@@ -75,14 +142,6 @@ test "a wrong command line runs nothing" {
     result = run_command(each("", "--name '' backup", "--loud backup", "--remind 0s backup"))
     expect result.exit_code == 2 and result.stderr != "" and Exec.calls.is_empty()
   })
-}
-
-// Runs `backup` once with this ending, and returns what was printed.
-fn run_backup(code: Int, stderr: Str = "", options: Str = "") -> Text {
-  backup_ends(code, stderr)
-  result = run_command("{options} backup")
-  expect result.exit_code == code and result.stderr == ""
-  result.stdout
 }
 
 test "trouble is printed when it's new, has changed, has lasted too long and has cleared" {
@@ -191,17 +250,7 @@ test "each name, command line and state folder has its own history" {
 }
 
 test "--lines sets how much of the output counts" {
-  with_tool(() => {
-    expect run_backup(1, "a\nb", "--lines 1") != "" and run_backup(1, "x\nb", "--lines 1") == ""
-  })
-}
-
-const null_pointer = "java.lang.NullPointerException"
-
-// Returns a message with 60 stack frames below it.
-fn with_frames(message: Str) -> Text {
-  frames = List.filled_by(60, i => "\tat org.example.Step{i + 1}.run(Step{i + 1}.java:{i + 11})\n")
-  "{message}\n{frames.join("")}"
+  with_tool(() => { expect report_after("a\nb", "x\nb", "--lines 1") == "" })
 }
 
 test "another exception is printed, though its stack frames are the same" {
@@ -269,31 +318,30 @@ test "--help gives the default for --lines" {
 test "a name in $TMPDIR is temporary, and the same name elsewhere isn't" {
   with_tool(() => {
     options = each("TMPDIR=/scratch", "TMPDIR=/scratch/", "TMPDIR=/scratch//", "TMPDIR=/scratch/.")
-    expect run_backup(1, "/scratch/x7Gq", options) != ""
-    expect run_backup(1, "/scratch/Lw2p", options) == ""
+    expect report_after("/scratch/x7Gq", "/scratch/Lw2p", options) == ""
     expect run_backup(1, "/scratch/Lw2p") != "" and run_backup(1, "/scratch/x7Gq") != ""
   })
 }
 
 test "a failure of another host is printed, though its name and port look like a time" {
   with_tool(() => {
-    expect run_backup(1, "dial tcp web01:22: connection refused").starts_with("NEW FAILURE")
-    expect run_backup(1, "dial tcp web02:22: connection refused").starts_with("CHANGED FAILURE")
+    printed =
+      report_after("dial tcp web01:22: connection refused", "dial tcp web02:22: connection refused")
+    expect printed.starts_with("CHANGED FAILURE")
   })
 }
 
 test "a failure with another code is printed, though the code is in brackets" {
   with_tool(() => {
-    expect run_backup(1, "request failed [500]: see the log").starts_with("NEW FAILURE")
-    expect run_backup(1, "request failed [401]: see the log").starts_with("CHANGED FAILURE")
+    printed = report_after("request failed [500]: see the log", "request failed [401]: see the log")
+    expect printed.starts_with("CHANGED FAILURE")
   })
 }
 
 test "a failure is silenced though another process number follows its time in brackets" {
   with_tool(() => {
-    first = run_backup(1, "[2027-01-06 06:05:11] [812]: request failed [500]: no")
-    expect first.starts_with("NEW FAILURE")
-    expect run_backup(1, "[2027-01-06 06:10:11] [41977]: request failed [500]: no") == ""
+    first = "[2027-01-06 06:05:11] [812]: request failed [500]: no"
+    expect report_after(first, "[2027-01-06 06:10:11] [41977]: request failed [500]: no") == ""
     third = run_backup(1, "[2027-01-06 06:15:11] [9001]: request failed [401]: no")
     expect third.starts_with("CHANGED FAILURE")
   })
@@ -301,41 +349,35 @@ test "a failure is silenced though another process number follows its time in br
 
 test "npm's failure is silenced, though its log has a new name each time" {
   with_tool(() => {
-    message = "npm error A complete log is in: /home/ann/.npm/_logs/2027-01-06T@Z-debug-0.log"
-    expect run_backup(1, message.replace("@", "06_00_00_123")) != ""
-    expect run_backup(1, message.replace("@", "06_05_01_907")) == ""
+    message = "npm error A complete log is in: /home/ann/.npm/_logs/2027-01-06T$Z-debug-0.log"
+    expect report_after(message.replace("$", "06_00_00_123"), message.replace("$", "06_05_01_907"))
+      == ""
   })
 }
 
 test "a failure is silenced though sed, rsync or mktemp made another temporary name" {
   with_tool(() => {
     message = each(
-      "sed: couldn't open temporary file /etc/sed@: Read-only file system",
-      `rsync: [receiver] mkstemp "/backup/.users.csv.@" failed: Permission denied (13)`,
-      "cannot parse /scratch//job.@",
+      "sed: couldn't open temporary file /etc/sed$: Read-only file system",
+      `rsync: [receiver] mkstemp "/backup/.users.csv.$" failed: Permission denied (13)`,
+      "cannot parse /scratch//job.$",
     )
-    expect run_backup(1, message.replace("@", "yvLMRD"), "TMPDIR=/scratch/") != ""
-    expect run_backup(1, message.replace("@", "rv4vmv"), "TMPDIR=/scratch/") == ""
+    (first, second) = (message.replace("$", "yvLMRD"), message.replace("$", "rv4vmv"))
+    expect report_after(first, second, "TMPDIR=/scratch/") == ""
   })
 }
 
 test "a script's failure is silenced though Node warned with another process number" {
   with_tool(() => {
-    expect run_backup(1, "(node:8390) Warning: old\nno route") != ""
-    expect run_backup(1, "(node:8402) Warning: old\nno route") == ""
+    expect report_after("(node:8390) Warning: old\nno route", "(node:8402) Warning: old\nno route")
+      == ""
   })
 }
 
 test "a failure is silenced though its columns are padded with another number of tabs" {
   with_tool(() => {
-    expect run_backup(1, "pid 812\t\tstuck") != "" and run_backup(1, "pid 90210\tstuck") == ""
+    expect report_after("pid 812\t\tstuck", "pid 90210\tstuck") == ""
   })
-}
-
-// Returns what's printed for the second of two failures.
-fn report_after(first: Str, second: Str) -> Text {
-  expect run_backup(1, first).starts_with("NEW FAILURE")
-  run_backup(1, second)
 }
 
 test "a failure about another file or table is printed" {
@@ -440,8 +482,7 @@ test "lines that --skip leaves out are printed, but hide no change and make none
 test "--keep makes news of a name that would pass for temporary" {
   with_tool(() => {
     options = `--keep '/tmp/{word}'`
-    expect run_backup(1, "06:00:00 no /tmp/users", options).starts_with("NEW FAILURE")
-    expect run_backup(1, "06:05:00 no /tmp/users", options) == ""
+    expect report_after("06:00:00 no /tmp/users", "06:05:00 no /tmp/users", options) == ""
     expect run_backup(1, "06:10:00 no /tmp/orders", options).starts_with("CHANGED FAILURE")
   })
 }
@@ -482,13 +523,6 @@ test "a failure is silenced only under patterns that it had before, and no count
   })
 }
 
-// Expects a command line to be refused for this option, without running the job.
-fn expect_refusal(option: Str, pattern: Str) {
-  result = run_command("--state state --name import {option} '{pattern}' backup")
-  expect result.exit_code == 2 and result.stdout == "" and Exec.calls.is_empty()
-  expect result.stderr.lines()[0].contains(option)
-}
-
 test "a wrong pattern is refused by its option's name" {
   with_tool(() => {
     expect_refusal(
@@ -499,16 +533,12 @@ test "a wrong pattern is refused by its option's name" {
   })
 }
 
-// Returns the lines of a report's section on what's new.
-fn listed_as_new(printed: Str) -> List<Text> {
-  (_, some(below)) = printed.cut_text("\n--- new since the last failure ---\n") else return []
-  below.cut_text("\n\n").0.lines().map(line => "{line}")
-}
-
 test "new lines are listed trimmed and not masked, with their repeats" {
   with_tool(() => {
-    _ = run_backup(1, "06:00:00 starting\n")
-    printed = run_backup(1, "06:05:00 starting\n  06:05:01  no route \r\n\n06:05:02 no route")
+    printed = report_after(
+      "06:00:00 starting\n",
+      "06:05:00 starting\n  06:05:01  no route \r\n\n06:05:02 no route",
+    )
     expect listed_as_new(printed) == ["06:05:01  no route", "06:05:02 no route"]
   })
 }
@@ -517,15 +547,14 @@ test "ten new lines are listed, and the others are counted" {
   with_tool(() => {
     (count, last) = each((9, "row 9"), (10, "row 10"), (11, "... and 1 more"))
     rows = List.filled_by(count, i => "row {i + 1}\n").join("")
-    _ = run_backup(1, "start\n")
-    listed = listed_as_new(run_backup(1, "start\n{rows}"))
+    listed = listed_as_new(report_after("start\n", "start\n{rows}"))
     expect listed.size == count and listed.last() == last
   })
 }
 
 test "a silenced failure is the one that the next is compared with" {
   with_tool(() => {
-    expect run_backup(1, "start\na") != "" and run_backup(1, "start\nb") != ""
+    expect report_after("start\na", "start\nb") != ""
     expect run_backup(1, "start\na") == ""
     expect listed_as_new(run_backup(1, "start\na\nb")) == ["b"]
   })
@@ -542,7 +571,7 @@ test "nothing is listed if no line is new, if all are, or if the patterns have c
 
 test "only a CHANGED FAILURE lists new lines, even as a reminder is due" {
   with_tool(() => {
-    expect run_backup(1, "start\na") != "" and run_backup(1, "start\nb") != ""
+    expect report_after("start\na", "start\nb") != ""
     set_time(13h)
     (stderr, listed) = each(("start\na", 0), ("start\nc", 1))
     printed = run_backup(1, stderr)
@@ -621,21 +650,11 @@ test "with nowhere to keep a history, every failure is printed" {
   })
 }
 
-// Returns the path of the only state file that has this extension.
-fn state_file(extension: Str) -> Text {
-  [name] = io.list_names(state_folder).filter(name => name.ends_with(extension))
-    else panic("there's one such file")
-  "{state_folder}/{name}"
-}
-
-// The end of a report that has all of the output of `run_backup(1, "disk full")`.
-const full_failure = "Ended with: exit code 1\n\n--- standard error ---\ndisk full\n"
-
 type Damage = flip(position: u16, bit: u8) | cut(position: u16) | append(u8)
 
 test "after any damage to the history, the failure is printed in full, once" (damage: Damage) {
   with_tool(() => {
-    expect run_backup(1, "disk full") != "" and run_backup(1, "disk full") == ""
+    expect report_after("disk full", "disk full") == ""
     var saved = read_file_bytes(state_file(".history")) else panic("it was just listed")
     match damage {
       :flip(position, bit) => saved[Int(position) % saved.size] ^= u8(1) << (bit % 8)
@@ -672,7 +691,7 @@ test "a damaged history that can't be moved aside silences nothing" {
 
 test "while the history can't be saved, failures are printed and the counts are kept" {
   with_tool(() => {
-    expect run_backup(1, "disk full") != "" and run_backup(1, "disk full") == ""
+    expect report_after("disk full", "disk full") == ""
     set_disk_fault(:full)
     for later in [5m, 13h] {
       set_time(later)
@@ -738,21 +757,6 @@ test "a silenced run says nothing of a long wait for the lock" {
   })
 }
 
-// Adds up the silenced failures that the notices in a text count. A notice that's marked as a
-// possible repeat is left out if the same one came earlier.
-fn counted_in(printed: Str) -> Int {
-  var notices = List<Text>()
-  lines = printed.lines()
-  for at, line in lines {
-    if not line.starts_with("Failures: ") { continue }
-    notice = "{line} {lines[at - 1]}"
-    is_repeat = lines[at - 2].ends_with("may be a repeat.") and notices.has(notice)
-    if not is_repeat { notices.push(notice) }
-  }
-
-  notices.sum(notice => notice.words().get(4)?.to_int() else panic("that word is the count"))
-}
-
 // hush wrote this at 10:24 on the tests' day, when --lines was 20 by default. It has 2 silenced
 // failures of `with_frames(null_pointer)`, and 1 of "no route".
 const history_by_20_lines = "ca7db654f6581fc60f52e20ef44cda404c0178ed714eb30e712184221c2826c6\n"
@@ -764,17 +768,18 @@ const history_by_20_lines = "ca7db654f6581fc60f52e20ef44cda404c0178ed714eb30e712
   + `"last_seen":"2027-01-06T10:24:37.538953Z","failures":2,"silenced":1}]},"unsent":[]}`
   + "\n"
 
-fn with_history_by_20_lines(scene: fn()) {
+// Starts with this history for `backup`, and with the clock as `set_time` sets it.
+fn with_history(saved: Str, later: Duration, scene: fn()) {
   with_tool(() => {
     io.make_folders(state_folder)
-    write_file("{state_folder}/54d00d867758cef816bc4685f58e327b.history", history_by_20_lines)
-    set_time(5h)
+    write_file("{state_folder}/54d00d867758cef816bc4685f58e327b.history", saved)
+    set_time(later)
     scene()
   })
 }
 
 test "an older history still silences a short failure, and a long one with --lines 20" {
-  with_history_by_20_lines(() => {
+  with_history(history_by_20_lines, 5h, () => {
     expect run_backup(2, "no route") == ""
     expect run_backup(1, with_frames(null_pointer), "--lines 20") == ""
     expect run_backup(0).contains("Failures: 7 in all, 5 silenced")
@@ -782,7 +787,7 @@ test "an older history still silences a short failure, and a long one with --lin
 }
 
 test "a long failure in an older history is announced once more, and keeps its counts" {
-  with_history_by_20_lines(() => {
+  with_history(history_by_20_lines, 5h, () => {
     failure = with_frames(null_pointer)
     expect run_backup(1, failure).starts_with("CHANGED FAILURE") and run_backup(1, failure) == ""
 
@@ -795,7 +800,7 @@ test "a long failure in an older history is announced once more, and keeps its c
 }
 
 test "a failure that was recorded without its lines isn't compared with the next" {
-  with_history_by_20_lines(() => {
+  with_history(history_by_20_lines, 5h, () => {
     printed = run_backup(2, "no route\ndisk full")
     expect printed.starts_with("CHANGED FAILURE") and not printed.contains("new since")
     expect listed_as_new(run_backup(2, "no route\nno disk")) == ["no disk"]
@@ -803,7 +808,7 @@ test "a failure that was recorded without its lines isn't compared with the next
 }
 
 test "a reminder that's due as such a failure is announced has the older history's counts" {
-  with_history_by_20_lines(() => {
+  with_history(history_by_20_lines, 5h, () => {
     set_time(17h)
     printed = run_backup(1, with_frames(null_pointer))
     expect printed.starts_with("CHANGED FAILURE") and printed.contains("STILL FAILING")
@@ -837,10 +842,7 @@ const history_by_older_masks = "cec5ebe0b2d9f60411f2ab7ee954b5d536152fdf89065e7d
   + "\n"
 
 test "after a change of masks, only an incident that it touches is announced, and just once" {
-  with_tool(() => {
-    io.make_folders(state_folder)
-    write_file("{state_folder}/54d00d867758cef816bc4685f58e327b.history", history_by_older_masks)
-    set_time(22h)
+  with_history(history_by_older_masks, 22h, () => {
     expect run_backup(1, near_misses) == ""
     expect run_backup(1, "no /tmp/db1-2027-01-07.sql").starts_with("CHANGED FAILURE")
     expect run_backup(1, "no /tmp/db1-2027-01-08.sql") == ""
@@ -990,7 +992,7 @@ test "a blip that ends among overlapping failures loses no count" {
 
 test "the success that ends a blip still prints a reminder that nobody could read" {
   with_tool(() => {
-    expect run_backup(1, "disk full") != "" and run_backup(1, "disk full") == ""
+    expect report_after("disk full", "disk full") == ""
     set_time(13h)
     expect run_without_reader() == 1
     printed = run_backup(0, options: "--blip 24h")
@@ -1003,8 +1005,7 @@ test "a report that nobody could read is printed by the next run" {
   with_tool(() => {
     backup_ends(1, "disk full")
     expect run_without_reader() == 1
-    expect run_backup(1, "disk full").starts_with("NEW FAILURE")
-      and run_backup(1, "disk full") == ""
+    expect report_after("disk full", "disk full") == ""
 
     backup_ends(0)
     expect run_without_reader() == 125
@@ -1012,12 +1013,6 @@ test "a report that nobody could read is printed by the next run" {
     expect printed.starts_with("RECOVERED: backup\nAn interrupted run") and counted_in(printed) == 1
     expect run_backup(0) == ""
   })
-}
-
-fn run_without_reader() -> Int? {
-  process = start_command("backup")
-  process.close_output()
-  process.wait_for_exit(1m)
 }
 
 test "a job that hangs is stopped at its timeout, even if it ignores SIGTERM" {
