@@ -1,18 +1,18 @@
-// These tests run the real main on a simulated machine, with scripted jobs.
-import codec
+// The helpers for the tests in src/end_to_end, which has a file for each subject. Those tests run
+// the real main on a simulated machine, with scripted jobs.
 import exec { Script }
 import file_details
 import io
 import system
 import tasks
 import server/scenarios {
-  CommandResult, main_host, start_command, move_clock, read_file_bytes, run_command, set_disk_fault,
+  CommandResult, main_host, move_clock, read_file_bytes, run_command, set_disk_fault, start_command,
   wait, write_file,
 }
 
 with scenarios
 
-fn with_tool(scene: fn()) {
+pub fn with_tool(scene: fn()) {
   scenarios.run(main, autostart: false, settings: ["HOME=/home/ann"], () => {
     set_time(0m)
     scene()
@@ -32,7 +32,7 @@ fn backup_ends(code: Int, stderr: Str = "", stdout: Str = "") {
 }
 
 // Runs `backup` once with this ending, and returns what was printed.
-fn run_backup(code: Int, stderr: Str = "", options: Str = "") -> Text {
+pub fn run_backup(code: Int, stderr: Str = "", options: Str = "") -> Text {
   backup_ends(code, stderr)
   result = run_command("{options} backup")
   expect result.exit_code == code and result.stderr == ""
@@ -40,7 +40,7 @@ fn run_backup(code: Int, stderr: Str = "", options: Str = "") -> Text {
 }
 
 // Returns what's printed for the second of two failures.
-fn report_after(first: Str, second: Str, options: Str = "") -> Text {
+pub fn report_after(first: Str, second: Str, options: Str = "") -> Text {
   expect run_backup(1, first, options).starts_with("NEW FAILURE")
   run_backup(1, second, options)
 }
@@ -53,31 +53,31 @@ fn run_without_reader() -> Int? {
 }
 
 // Expects a command line to be refused for this option, without running the job.
-fn expect_refusal(option: Str, value: Str) {
+pub fn expect_refusal(option: Str, value: Str) {
   result = run_command("--state state --name import {option} '{value}' backup")
   expect result.exit_code == 2 and result.stdout == "" and Exec.calls.is_empty()
   expect result.stderr.lines()[0].contains(option)
 }
 
 // Returns the path of the only state file that has this extension.
-fn state_file(extension: Str) -> Text {
+pub fn state_file(extension: Str) -> Text {
   [name] = io.list_names(state_folder).filter(name => name.ends_with(extension))
     else panic("there's one such file")
   "{state_folder}/{name}"
 }
 
 // The end of a report that has all of the output of `run_backup(1, "disk full")`.
-const full_failure = "Ended with: exit code 1\n\n--- standard error ---\ndisk full\n"
+pub const full_failure = "Ended with: exit code 1\n\n--- standard error ---\ndisk full\n"
 
 // Returns the lines of a report's section on what's new.
-fn listed_as_new(printed: Str) -> List<Text> {
+pub fn listed_as_new(printed: Str) -> List<Text> {
   (_, some(below)) = printed.cut_text("\n--- new since the last failure ---\n") else return []
   below.cut_text("\n\n").0.lines().map(line => "{line}")
 }
 
 // Adds up the silenced failures that the notices in a text count. A notice that's marked as a
 // possible repeat is left out if the same one came earlier.
-fn counted_in(printed: Str) -> Int {
+pub fn counted_in(printed: Str) -> Int {
   var notices = List<Text>()
   lines = printed.lines()
   for at, line in lines {
@@ -315,224 +315,6 @@ test "--help gives the default for --lines" {
   })
 }
 
-test "a name in $TMPDIR is temporary, and the same name elsewhere isn't" {
-  with_tool(() => {
-    options = each("TMPDIR=/scratch", "TMPDIR=/scratch/", "TMPDIR=/scratch//", "TMPDIR=/scratch/.")
-    expect report_after("/scratch/x7Gq", "/scratch/Lw2p", options) == ""
-    expect run_backup(1, "/scratch/Lw2p") != "" and run_backup(1, "/scratch/x7Gq") != ""
-  })
-}
-
-test "a failure of another host is printed, though its name and port look like a time" {
-  with_tool(() => {
-    printed =
-      report_after("dial tcp web01:22: connection refused", "dial tcp web02:22: connection refused")
-    expect printed.starts_with("CHANGED FAILURE")
-  })
-}
-
-test "a failure with another code is printed, though the code is in brackets" {
-  with_tool(() => {
-    printed = report_after("request failed [500]: see the log", "request failed [401]: see the log")
-    expect printed.starts_with("CHANGED FAILURE")
-  })
-}
-
-test "a failure is silenced though another process number follows its time in brackets" {
-  with_tool(() => {
-    first = "[2027-01-06 06:05:11] [812]: request failed [500]: no"
-    expect report_after(first, "[2027-01-06 06:10:11] [41977]: request failed [500]: no") == ""
-    third = run_backup(1, "[2027-01-06 06:15:11] [9001]: request failed [401]: no")
-    expect third.starts_with("CHANGED FAILURE")
-  })
-}
-
-test "npm's failure is silenced, though its log has a new name each time" {
-  with_tool(() => {
-    message = "npm error A complete log is in: /home/ann/.npm/_logs/2027-01-06T$Z-debug-0.log"
-    expect report_after(message.replace("$", "06_00_00_123"), message.replace("$", "06_05_01_907"))
-      == ""
-  })
-}
-
-test "a failure is silenced though sed, rsync or mktemp made another temporary name" {
-  with_tool(() => {
-    message = each(
-      "sed: couldn't open temporary file /etc/sed$: Read-only file system",
-      `rsync: [receiver] mkstemp "/backup/.users.csv.$" failed: Permission denied (13)`,
-      "cannot parse /scratch//job.$",
-    )
-    (first, second) = (message.replace("$", "yvLMRD"), message.replace("$", "rv4vmv"))
-    expect report_after(first, second, "TMPDIR=/scratch/") == ""
-  })
-}
-
-test "a script's failure is silenced though Node warned with another process number" {
-  with_tool(() => {
-    expect report_after("(node:8390) Warning: old\nno route", "(node:8402) Warning: old\nno route")
-      == ""
-  })
-}
-
-test "a failure is silenced though its columns are padded with another number of tabs" {
-  with_tool(() => {
-    expect report_after("pid 812\t\tstuck", "pid 90210\tstuck") == ""
-  })
-}
-
-test "a failure about another file or table is printed" {
-  (first, second) = each(
-    ("no /tmp/db1-2027-01-06.sql", "no /tmp/db2-2027-01-06.sql"),
-    ("cannot stat '/tmp/users-*.csv'", "cannot stat '/tmp/orders-*.csv'"),
-    ("no /tmp/alice@example.com.eml", "no /tmp/bob@example.com.eml"),
-    ("no /tmp/données.csv", "no /tmp/années.csv"),
-    ("no table analytics.tmp.customers", "no table analytics.tmp.orders"),
-    ("host db1.tmp.example.com down", "host web7.tmp.example.com down"),
-  )
-  with_tool(() => {
-    printed = report_after(
-      "{first}\nwrote /tmp/db3-2027-01-06.sql\nwrote /srv/data.tmp.x7GqLw and /tmp/dumpGq7xPb",
-      "{second}\nwrote /tmp/db3-2027-01-07.sql\nwrote /srv/data.tmp.R4kZp9 and /tmp/dumpZk4mRt",
-    )
-    expect printed.starts_with("CHANGED FAILURE") and listed_as_new(printed) == [second]
-  })
-}
-
-test "a failure of another host or with another count is printed, whatever word follows" {
-  (first, second) = each(
-    ("upload to 10.0.0.1 Broken pipe", "upload to 10.0.0.2 Broken pipe"),
-    ("web01 Terminated", "web02 Terminated"),
-    ("Jobs failed: 1 Aborted: 0", "Jobs failed: 250 Aborted: 0"),
-  )
-  with_tool(() => {
-    printed = report_after(
-      "{first}\n812 Killed\nbash:  813 Killed                  sort",
-      "{second}\n9001 Killed\nbash: 9002 Killed                  sort",
-    )
-    expect printed.starts_with("CHANGED FAILURE") and listed_as_new(printed) == [second]
-  })
-}
-
-// Returns what bash prints for a killed pipeline and a killed command, from this process number on.
-fn bash_report(first_pid: Int, exit_code: Int) -> Text {
-  pids = List.filled_by(4, i => "{first_pid + i}".pad_start(5))
-  """
-    ./job: line 2: {pids[0]} Exit {exit_code}                  dump
-         {pids[1]} Done                    | cat
-         {pids[2]} Killed                  | gzip
-    ./job: line 4: {pids[3]} File size limit exceededcp a b
-
-    """
-}
-
-test "a killed pipeline is silenced if only its process numbers differ" {
-  with_tool(() => {
-    counts = "17 Done\nrows.csv: line 2: 17 fields"
-    expect report_after(bash_report(2422, 3) + counts, bash_report(31977, 3) + counts) == ""
-    expect listed_as_new(run_backup(1, bash_report(9001, 4) + counts.replace("17", "25"))) == [
-      "./job: line 2:  9001 Exit 4                  dump",
-      "25 Done",
-      "rows.csv: line 2: 25 fields",
-    ]
-  })
-}
-
-test "a failure is silenced though apt, Gradle, tar or a log gave another time" {
-  (first, second) = each(
-    ("06:06:11: E: Unable to lock", "06:11:12: E: Unable to lock"),
-    ("20270106T060611.123 no", "20270106T061112.456 no"),
-    ("BUILD FAILED in 58s", "BUILD FAILED in 1m 2s"),
-    (`tar: b-2027-01-06_12\:44\:04.tgz: no`, `tar: b-2027-01-07_13\:49\:05.tgz: no`),
-  )
-  with_tool(() => {
-    address = "no reply from 00:11:22:33:44"
-    expect report_after("{first}\n{address}:17", "{second}\n{address}:17") == ""
-    expect listed_as_new(run_backup(1, "{first}\n{address}:25")) == ["{address}:25"]
-  })
-}
-
-test "a failure is silenced though MySQL made another temporary table" {
-  with_tool(() => {
-    expect report_after("Can't create '/tmp/#sql_4f2_0.MYI'", "Can't create '/tmp/#sql_5a3_0.MYI'")
-      == ""
-  })
-}
-
-test "a failure is silenced if only what --mask hides has changed" {
-  with_tool(() => {
-    options = `--mask 'request {word} denied' --mask '-{n} rows'`
-    expect run_backup(1, "request  7c-5a denied\n-12 rows\n", options)
-      .ends_with("---\nrequest  7c-5a denied\n-12 rows\n")
-    expect run_backup(1, "request e70e-20120304 denied\n-3 rows\n", options) == ""
-    expect run_backup(1, "request 7c-5a failed\n-12 rows\n", options).starts_with("CHANGED FAILURE")
-  })
-}
-
-test "lines that --skip leaves out are printed, but hide no change and make none" {
-  with_tool(() => {
-    retries = "retrying\n".repeat(300)
-    expect run_backup(1, "no route\n{retries}", "--skip retry").ends_with("no route\n{retries}")
-    expect run_backup(1, "retrying\nno route\nwill retry\n", "--skip retry") == ""
-    expect run_backup(1, "disk full\n{retries}", "--skip retry").starts_with("CHANGED FAILURE")
-    recovery = run_backup(0)
-    expect recovery.contains("exit code 1: no route") and not recovery.contains("retry")
-  })
-}
-
-test "--keep makes news of a name that would pass for temporary" {
-  with_tool(() => {
-    options = `--keep '/tmp/{word}'`
-    expect report_after("06:00:00 no /tmp/users", "06:05:00 no /tmp/users", options) == ""
-    expect run_backup(1, "06:10:00 no /tmp/orders", options).starts_with("CHANGED FAILURE")
-  })
-}
-
-test "--help lists the options that take a pattern" {
-  with_tool(() => {
-    expect run_command("--help").stdout.contains("--{each("mask", "skip", "keep")} PATTERN")
-  })
-}
-
-table Choice | options: Str                 | set: Int {
-  plain      | ""                           | 0
-  masking    | `--mask 'a{n}'`              | 1
-  skipping   | `--skip 'a{n}'`              | 2
-  keeping    | `--keep 'a{n}'`              | 3
-  two        | "--skip a --skip b"          | 4
-  reordered  | "--skip b --skip a --skip b" | 4
-}
-
-type Choices = List<Choice> where it.size <= 8
-
-test "a failure is silenced only under patterns that it had before, and no count is lost" (
-  choices: Choices,
-  has_lines: Bool,
-) {
-  with_tool(() => {
-    var seen = Set<Int>()
-    for choice in choices {
-      printed =
-        run_backup(1, "disk full", "--lines {if has_lines { 9 } else { 0 }} {choice.options}")
-      headline = if seen.is_empty() { "NEW" } else { "CHANGED" }
-      expect printed
-        == if seen.has(choice.set) { "" } else { "{headline} FAILURE: backup\n{full_failure}" }
-      seen.add(choice.set)
-    }
-
-    expect counted_in(run_backup(0)) == choices.size - seen.size
-  })
-}
-
-test "a wrong pattern is refused by its option's name" {
-  with_tool(() => {
-    expect_refusal(
-      each("--mask", "--skip", "--keep"),
-      each("", " \t", `{word}-old`, `{rest}x`, `{n}{word}`),
-    )
-    expect_refusal("--mask", `request {id} denied`)
-  })
-}
-
 test "new lines are listed trimmed and not masked, with their repeats" {
   with_tool(() => {
     printed = report_after(
@@ -601,42 +383,6 @@ test "a new line is listed from as far up as lines count" {
     expect run_command("backup").stdout.starts_with("NEW FAILURE")
     backup_ends(1, stdout: "{each("", "starting\n")}orders\n{numbers}")
     expect listed_as_new(run_command("backup").stdout) == ["orders"]
-  })
-}
-
-test "masks, skips and keeps work together, in any order" {
-  with_tool(() => {
-    (request, fatal) = (`--mask 'request {word} denied'`, `--mask '[{n}] FATAL'`)
-    (skip, keep) = ("--skip retrying", `--keep '/tmp/{word}'`)
-    options = "--lines 3 {request} {fatal} {skip} {keep}"
-    heading = "FAILURE: backup\nEnded with: exit code 1\n\n"
-
-    first = "2027-01-06 06:05:11 UTC [812] FATAL: no\nrequest 7cced572-5a3e-416d denied\n"
-      + "retrying\ncannot open /tmp/users, not retrying\n"
-    expect run_backup(1, first, options) == "NEW {heading}--- standard error ---\n{first}"
-
-    second = "starting\n2027-01-07 06:10:11 UTC [41977] FATAL: no\n"
-      + "request   e70e-20120304-b5 denied\nretrying\nretrying\n"
-      + "cannot open /tmp/users, not retrying\n"
-    expect run_backup(1, second, "--lines 3 {keep} {skip} {fatal} {request} {request}") == ""
-
-    third = "2027-01-07 06:15:11 UTC [9001] FATAL: no\nrequest ab12 denied\n"
-      + "retrying\nretrying\nretrying\n  cannot open /tmp/orders, not retrying\n"
-    section = "--- new since the last failure ---\ncannot open /tmp/orders, not retrying\n\n"
-    expect run_backup(1, third, options)
-      == "CHANGED {heading}{section}--- standard error ---\n{third}"
-    expect run_backup(1, third, options + ` --mask 'copied, {rest}'`)
-      == "CHANGED {heading}--- standard error ---\n{third}"
-  })
-}
-
-test "a history holds no pattern, and no output but the summaries" {
-  with_tool(() => {
-    options = `--mask 'secret {word}' --skip secret! --keep secret?`
-    _ = run_backup(1, "secret one\nsecret?\nno route\nsecret!\n", options)
-    saved = read_file_bytes(state_file(".history")) else panic("it was just listed")
-    expect saved.contains("no route") and not saved.contains("secret")
-    expect not saved.contains(codec.hex("secret"))
   })
 }
 
