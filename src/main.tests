@@ -20,14 +20,14 @@ pub fn with_tool(scene: fn()) {
 }
 
 // Sets the clock to this long after 2027-01-06 06:00:00 UTC.
-fn set_time(later: Duration) {
+pub fn set_time(later: Duration) {
   move_clock(Moment.from_seconds(1_799_215_200) + later - Clock.now())
 }
 
-const state_folder: Path = "/home/ann/.local/state/hush"
+pub const state_folder: Path = "/home/ann/.local/state/hush"
 
 // Sets what the command `backup` does from now on.
-fn backup_ends(code: Int, stderr: Str = "", stdout: Str = "") {
+pub fn backup_ends(code: Int, stderr: Str = "", stdout: Str = "") {
   Exec.register("backup", Script { code, steps: [:stdout(stdout), :stderr(stderr)] })
 }
 
@@ -90,10 +90,10 @@ pub fn counted_in(printed: Str) -> Int {
   notices.sum(notice => notice.words().get(4)?.to_int() else panic("that word is the count"))
 }
 
-const null_pointer = "java.lang.NullPointerException"
+pub const null_pointer = "java.lang.NullPointerException"
 
 // Returns a message with 60 stack frames below it.
-fn with_frames(message: Str) -> Text {
+pub fn with_frames(message: Str) -> Text {
   frames = List.filled_by(60, i => "\tat org.example.Step{i + 1}.run(Step{i + 1}.java:{i + 11})\n")
   "{message}\n{frames.join("")}"
 }
@@ -249,143 +249,6 @@ test "each name, command line and state folder has its own history" {
   })
 }
 
-test "--lines sets how much of the output counts" {
-  with_tool(() => { expect report_after("a\nb", "x\nb", "--lines 1") == "" })
-}
-
-test "another exception is printed, though its stack frames are the same" {
-  with_tool(() => {
-    (first, second) = (with_frames(null_pointer), with_frames("java.sql.SQLException: disk full"))
-    heading = "FAILURE: backup\nEnded with: exit code 1\n\n"
-    section = "--- new since the last failure ---\njava.sql.SQLException: disk full\n\n"
-    expect run_backup(1, first) == "NEW {heading}--- standard error ---\n{first}"
-    expect run_backup(1, second) == "CHANGED {heading}{section}--- standard error ---\n{second}"
-  })
-}
-
-type Stream = stdout | stderr
-
-// Fails twice, with another word in the line that's `depth` from the end of one stream, and returns
-// whether the second failure was printed. The other stream is long, and has to make no difference.
-fn is_change_printed(stream: Stream, depth: Size, options: Str, line_end: Str = "\n") -> Bool {
-  below = List.filled_by(depth - 1, i => "step {i}{line_end}").join("")
-  other = "copying\n".repeat(300)
-  var printed = List<Text>()
-  for word in ["users", "orders"] {
-    output = "starting\n{word}{line_end}{below}"
-    match stream {
-      :stdout => backup_ends(1, stderr: other, stdout: output)
-      :stderr => backup_ends(1, stderr: output, stdout: other)
-    }
-
-    result = run_command("{options} backup")
-    expect result.exit_code == 1 and result.stderr == ""
-    printed.push(result.stdout)
-  }
-
-  expect printed[0].starts_with("NEW FAILURE")
-  expect printed[1] == "" or printed[1].starts_with("CHANGED FAILURE")
-  printed[1] != ""
-}
-
-type Depth = Int where 1 <= it <= 300
-
-test "by default, a change is news exactly if it's in a stream's last 200 lines" (
-  stream: Stream,
-  depth: Depth,
-) {
-  with_tool(() => {
-    expect is_change_printed(stream, depth, "") == (depth <= 200)
-  })
-}
-
-test "the last line that counts is the 200th, or as --lines says, without the blank ones" {
-  with_tool(() => {
-    (options, count) = each(("", 200), ("--lines 0", 0), ("--lines 20", 20), ("--lines 250", 250))
-    (stream, line_end) = (each(Stream.all), each("\n", "\n\n \t\n"))
-    expect count == 0 or is_change_printed(stream, count, "-n inside {options}", line_end)
-    expect not is_change_printed(stream, count + 1, "-n outside {options}", line_end)
-  })
-}
-
-test "--help gives the default for --lines" {
-  with_tool(() => {
-    lines = run_command("--help").stdout.lines().map(line => "{line}")
-    expect lines.any(line => line.contains("--lines N") and line.ends_with("(200 by default)"))
-  })
-}
-
-test "new lines are listed trimmed and not masked, with their repeats" {
-  with_tool(() => {
-    printed = report_after(
-      "06:00:00 starting\n",
-      "06:05:00 starting\n  06:05:01  no route \r\n\n06:05:02 no route",
-    )
-    expect listed_as_new(printed) == ["06:05:01  no route", "06:05:02 no route"]
-  })
-}
-
-test "ten new lines are listed, and the others are counted" {
-  with_tool(() => {
-    (count, last) = each((9, "row 9"), (10, "row 10"), (11, "... and 1 more"))
-    rows = List.filled_by(count, i => "row {i + 1}\n").join("")
-    listed = listed_as_new(report_after("start\n", "start\n{rows}"))
-    expect listed.size == count and listed.last() == last
-  })
-}
-
-test "a silenced failure is the one that the next is compared with" {
-  with_tool(() => {
-    expect report_after("start\na", "start\nb") != ""
-    expect run_backup(1, "start\na") == ""
-    expect listed_as_new(run_backup(1, "start\na\nb")) == ["b"]
-  })
-}
-
-test "nothing is listed if no line is new, if all are, or if the patterns have changed" {
-  with_tool(() => {
-    (stderr, options) = each(("b\na\na", ""), ("", ""), ("c\nd", ""), ("a\nc", "--skip z"))
-    _ = run_backup(1, "a\nb")
-    printed = run_backup(1, stderr, options)
-    expect printed.starts_with("CHANGED FAILURE") and not printed.contains("new since")
-  })
-}
-
-test "only a CHANGED FAILURE lists new lines, even as a reminder is due" {
-  with_tool(() => {
-    expect report_after("start\na", "start\nb") != ""
-    set_time(13h)
-    (stderr, listed) = each(("start\na", 0), ("start\nc", 1))
-    printed = run_backup(1, stderr)
-    expect printed.contains("STILL FAILING") and listed_as_new(printed).size == listed
-    expect run_backup(0) != "" and listed_as_new(run_backup(1, "start\nd")).is_empty()
-  })
-}
-
-test "a line is new if only the other stream had it, and standard error's come first" {
-  with_tool(() => {
-    backup_ends(1, stderr: "disk full\n", stdout: "start\n")
-    expect run_command("backup").stdout.starts_with("NEW FAILURE")
-    rows = List.filled_by(11, i => "row {i + 1} bad\n")
-    backup_ends(1, stderr: "start\ndisk full\n", stdout: "start\n{rows.join("")}")
-    expect run_command("backup").stdout
-      == "CHANGED FAILURE: backup\nEnded with: exit code 1\n"
-        + "\n--- new since the last failure ---\nstart\n{rows[..9].join("")}... and 2 more\n"
-        + "\n--- standard error ---\nstart\ndisk full\n"
-        + "\n--- standard output ---\nstart\n{rows.join("")}"
-  })
-}
-
-test "a new line is listed from as far up as lines count" {
-  with_tool(() => {
-    numbers = List.filled_by(199, i => "{i + 1}\n").join("")
-    backup_ends(1, stdout: "users\n{numbers}")
-    expect run_command("backup").stdout.starts_with("NEW FAILURE")
-    backup_ends(1, stdout: "{each("", "starting\n")}orders\n{numbers}")
-    expect listed_as_new(run_command("backup").stdout) == ["orders"]
-  })
-}
-
 test "with nowhere to keep a history, every failure is printed" {
   with_tool(() => {
     for _ in 0..2 {
@@ -500,99 +363,6 @@ test "a silenced run says nothing of a long wait for the lock" {
     expect process.wait_for_exit(25s) is none
     _ = take lock
     expect process.wait_for_exit(1s) == 1 and process.stdout() == "" and process.stderr() == ""
-  })
-}
-
-// hush wrote this at 10:24 on the tests' day, when --lines was 20 by default. It has 2 silenced
-// failures of `with_frames(null_pointer)`, and 1 of "no route".
-const history_by_20_lines = "ca7db654f6581fc60f52e20ef44cda404c0178ed714eb30e712184221c2826c6\n"
-  + `{"outage":{"since":"2027-01-06T10:24:37.523461Z","reminded_at":"2027-01-06T10:24:37.523461Z",`
-  + `"failures":5,"incidents":[{"fingerprint":"a94f3dc4c066894a207bd24f3bc25cad",`
-  + `"summary":"exit code 1: at org.example.Step60.run(Step60.java:70)",`
-  + `"last_seen":"2027-01-06T10:24:37.532830Z","failures":3,"silenced":2},`
-  + `{"fingerprint":"303d06c0d8634f30c09e762dc8d953ae","summary":"exit code 2: no route",`
-  + `"last_seen":"2027-01-06T10:24:37.538953Z","failures":2,"silenced":1}]},"unsent":[]}`
-  + "\n"
-
-// Starts with this history for `backup`, and with the clock as `set_time` sets it.
-fn with_history(saved: Str, later: Duration, scene: fn()) {
-  with_tool(() => {
-    io.make_folders(state_folder)
-    write_file("{state_folder}/54d00d867758cef816bc4685f58e327b.history", saved)
-    set_time(later)
-    scene()
-  })
-}
-
-test "an older history still silences a short failure, and a long one with --lines 20" {
-  with_history(history_by_20_lines, 5h, () => {
-    expect run_backup(2, "no route") == ""
-    expect run_backup(1, with_frames(null_pointer), "--lines 20") == ""
-    expect run_backup(0).contains("Failures: 7 in all, 5 silenced")
-  })
-}
-
-test "a long failure in an older history is announced once more, and keeps its counts" {
-  with_history(history_by_20_lines, 5h, () => {
-    failure = with_frames(null_pointer)
-    expect run_backup(1, failure).starts_with("CHANGED FAILURE") and run_backup(1, failure) == ""
-
-    set_time(17h)
-    (code, headline) = each((1, "STILL FAILING"), (0, "RECOVERED"))
-    notice = run_backup(code, failure)
-    expect notice.starts_with(headline) and counted_in(notice) == 4
-    expect counted_in(run_backup(0)) == 0
-  })
-}
-
-test "a failure that was recorded without its lines isn't compared with the next" {
-  with_history(history_by_20_lines, 5h, () => {
-    printed = run_backup(2, "no route\ndisk full")
-    expect printed.starts_with("CHANGED FAILURE") and not printed.contains("new since")
-    expect listed_as_new(run_backup(2, "no route\nno disk")) == ["no disk"]
-  })
-}
-
-test "a reminder that's due as such a failure is announced has the older history's counts" {
-  with_history(history_by_20_lines, 5h, () => {
-    set_time(17h)
-    printed = run_backup(1, with_frames(null_pointer))
-    expect printed.starts_with("CHANGED FAILURE") and printed.contains("STILL FAILING")
-    expect counted_in(printed) == 3 and counted_in(run_backup(0)) == 0
-  })
-}
-
-// Each of these lines is close to one that older masks judged otherwise.
-const near_misses = """
-  06:06:11 sshd[812]: failed after 12 ms, retry in 5m
-  no /tmp/users-2027-01-06.csv, /tmp/x7Gq-2027-01-06.sql, /tmp/x7Gq@host.csv or /tmp/données
-  no /srv/data.tmp.x7GqLw, tmpl_header.html or /tmp/sales report.csv
-  b-20270106T060611.7z b-20270106_060611.001 00:11:22:33:44:55
-  job: line 2: 812 Killed sort
-  bash: 812 Terminated sort
-  errno: 32 Broken pipe
-  250 Done
-  """
-
-// hush wrote this with those masks, at 03:16 on the day after the tests'. It has 1 silenced
-// failure of `near_misses`, and 2 of a file whose name it masked whole.
-const history_by_older_masks = "cec5ebe0b2d9f60411f2ab7ee954b5d536152fdf89065e7de52c3e531b61cb94\n"
-  + `{"outage":{"since":"2027-01-07T03:16:17.555326Z","reminded_at":"2027-01-07T03:16:17.555326Z",`
-  + `"failures":5,"incidents":[{"fingerprint":"7ee3b4ec78e7c9d1f202c94dabedeeb2",`
-  + `"summary":"exit code 1: 250 Done",`
-  + `"last_seen":"2027-01-07T03:16:17.562380Z","failures":2,"silenced":1},`
-  + `{"fingerprint":"dd9b14a920b474c2317fb3f70ee63d90",`
-  + `"summary":"exit code 1: no /tmp/db1-2027-01-06.sql",`
-  + `"last_seen":"2027-01-07T03:16:17.584320Z","failures":3,"silenced":2}]},`
-  + `"unsent":[],"line_hashes":["240cdabfe3cc615749ba60726d36b967"]}`
-  + "\n"
-
-test "after a change of masks, only an incident that it touches is announced, and just once" {
-  with_history(history_by_older_masks, 22h, () => {
-    expect run_backup(1, near_misses) == ""
-    expect run_backup(1, "no /tmp/db1-2027-01-07.sql").starts_with("CHANGED FAILURE")
-    expect run_backup(1, "no /tmp/db1-2027-01-08.sql") == ""
-    expect run_backup(0).contains("Failures: 8 in all, 5 silenced")
   })
 }
 
