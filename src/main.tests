@@ -1,14 +1,9 @@
 // The helpers for the tests in src/end_to_end, which has a file for each subject. Those tests run
 // the real main on a simulated machine, with scripted jobs.
 import exec { Script }
-import file_details
 import io
-import system
 import tasks
-import server/scenarios {
-  CommandResult, main_host, move_clock, read_file_bytes, run_command, set_disk_fault, start_command,
-  wait, write_file,
-}
+import server/scenarios { CommandResult, move_clock, run_command, start_command, wait }
 
 with scenarios
 
@@ -46,7 +41,7 @@ pub fn report_after(first: Str, second: Str, options: Str = "") -> Text {
 }
 
 // Runs `backup` with nobody to read what hush prints, and returns the exit code.
-fn run_without_reader() -> Int? {
+pub fn run_without_reader() -> Int? {
   process = start_command("backup")
   process.close_output()
   process.wait_for_exit(1m)
@@ -190,182 +185,6 @@ test "trouble is printed when it's new, has changed, has lasted too long and has
   })
 }
 
-test "a blip gets no recovery notice, then or later, and the next failure is new" {
-  with_tool(() => {
-    announced =
-      "NEW FAILURE: backup\nEnded with: exit code 1\n\n--- standard error ---\nlink down\n"
-    expect run_backup(1, "link down", "--blip 1h") == announced
-    expect run_backup(0, options: "--blip 1h") == ""
-    expect run_backup(1, "link down") == announced
-    set_time(5m)
-    expect run_backup(3, "no route", "--blip 1ms")
-      == "CHANGED FAILURE: backup\nEnded with: exit code 3\n\n--- standard error ---\nno route\n"
-    expect run_backup(0, options: "--blip 15m") == ""
-    expect io.list_names(state_folder).all(name => name.ends_with(".lock"))
-    expect run_backup(0) == ""
-  })
-}
-
-test "only the --blip of the run that succeeds matters" {
-  with_tool(() => {
-    expect run_backup(1, options: each("", "--blip 1m", "--blip 1h")).starts_with("NEW FAILURE")
-    set_time(5m)
-    (options, is_blip) = each(("", false), ("--blip 1m", false), ("--blip 1h", true))
-    printed = run_backup(0, options: options)
-    expect if is_blip { printed == "" } else { printed.starts_with("RECOVERED") }
-  })
-}
-
-test "a blip keeps its notice if it has silenced failures to count" {
-  with_tool(() => {
-    expect run_backup(1, "link down") != ""
-    for options in ["--blip 1h", "--blip 1ms", ""] {
-      expect run_backup(1, "link down", options) == ""
-    }
-
-    expect run_backup(1, "no route") != ""
-    printed = run_backup(0, options: "--blip 1h")
-    expect printed.starts_with("RECOVERED") and counted_in(printed) == 3
-    expect run_backup(1, "link down").starts_with("NEW FAILURE")
-  })
-}
-
-test "--help lists --blip, and a wrong time is refused by that name" {
-  with_tool(() => {
-    expect run_command("--help").stdout.contains("--blip TIME")
-    expect_refusal("--blip", each("0s", "soon", "", "-5m"))
-  })
-}
-
-test "each name, command line and state folder has its own history" {
-  with_tool(() => {
-    backup_ends(1)
-    commands = ["backup", "backup a", "-n b backup", "--state c backup", "XDG_STATE_HOME=/d backup"]
-    for command in commands {
-      expect run_command(command).stdout.starts_with("NEW FAILURE")
-    }
-
-    for command in commands[..] + ["-n b backup e"] { expect run_command(command).stdout == "" }
-  })
-}
-
-test "with nowhere to keep a history, every failure is printed" {
-  with_tool(() => {
-    for _ in 0..2 {
-      expect run_backup(1, "disk full", "HOME=").ends_with("disk full\n")
-    }
-
-    expect run_backup(0, options: "HOME=") == ""
-  })
-}
-
-type Damage = flip(position: u16, bit: u8) | cut(position: u16) | append(u8)
-
-test "after any damage to the history, the failure is printed in full, once" (damage: Damage) {
-  with_tool(() => {
-    expect report_after("disk full", "disk full") == ""
-    var saved = read_file_bytes(state_file(".history")) else panic("it was just listed")
-    match damage {
-      :flip(position, bit) => saved[Int(position) % saved.size] ^= u8(1) << (bit % 8)
-      :cut(position) => saved.truncate(Int(position) % saved.size)
-      :append(byte) => saved.push(byte)
-    }
-
-    write_file(state_file(".history"), saved)
-    printed = run_backup(1, "disk full")
-    expect printed.starts_with("WARNING: backup\nThe history is damaged")
-    expect printed.ends_with(full_failure)
-    expect read_file_bytes(state_file(".damaged")) == saved
-    expect run_backup(1, "disk full") == ""
-  })
-}
-
-test "a run that succeeds reports a damaged history, once" {
-  with_tool(() => {
-    _ = run_backup(1)
-    write_file(state_file(".history"), "")
-    expect run_backup(0).contains("The history is damaged") and run_backup(0) == ""
-  })
-}
-
-test "a damaged history that can't be moved aside silences nothing" {
-  with_tool(() => {
-    _ = run_backup(1, "disk full")
-    write_file(state_file(".history"), "")
-    io.make_folders(system.any_path(state_file(".history").replace(".history", ".damaged")))
-    for _ in 0..2 { expect run_backup(1, "disk full").ends_with(full_failure) }
-    expect run_backup(0).contains("its history can't be used")
-  })
-}
-
-test "while the history can't be saved, failures are printed and the counts are kept" {
-  with_tool(() => {
-    expect report_after("disk full", "disk full") == ""
-    set_disk_fault(:full)
-    for later in [5m, 13h] {
-      set_time(later)
-      printed = run_backup(1, "disk full")
-      expect printed.starts_with("WARNING") and printed.ends_with(full_failure)
-      expect not printed.contains("Failures:")
-    }
-
-    expect run_backup(0).starts_with("WARNING: backup\nThe job succeeded")
-    set_disk_fault(:ok)
-    expect run_backup(0).contains("Failures: 2 in all, 1 silenced")
-  })
-}
-
-test "a folder that another user may have planted is refused, and the failure is printed" {
-  set_time_limit(120s)  // --thorough also runs it with damaged paths, which is slow.
-  with_tool(() => {
-    io.make_folders("/tmp/state")
-    file_details.chown("/tmp/state", 1000, none)
-    warning = "The history can't be used, so nothing is silenced: \"/tmp/state\": access is denied"
-    for _ in 0..2 {
-      expect run_backup(1, "disk full", "--state /tmp/state")
-        == "WARNING: backup\n{warning}\n\nFAILED: backup\n{full_failure}"
-    }
-
-    expect io.list_names("/tmp/state").is_empty()
-  })
-}
-
-test "on a disk that ignores modes, a history is kept only if it's private" {
-  with_tool(() => {
-    mode = 0o700 + each(0..64)
-    main_host().edit_disk(disk => { disk.fixed_mode = mode })
-    expect run_backup(1, "disk full").contains(full_failure)
-    second = run_backup(1, "disk full")
-
-    if mode == 0o700 {
-      expect second == ""
-    } else {
-      expect io.list(state_folder).all(entry => entry.stat.size == 0)
-      expect second.contains(full_failure) and second.contains("other users could read it")
-      expect run_backup(0) == ""
-    }
-  })
-}
-
-test "a lock that's never released doesn't hide a failure" {
-  with_tool(() => {
-    _ = run_backup(1, "disk full")
-    _lock = io.lock(system.any_path(state_file(".lock")))
-    expect run_backup(1, "disk full").ends_with(full_failure)
-  })
-}
-
-test "a silenced run says nothing of a long wait for the lock" {
-  with_tool(() => {
-    _ = run_backup(1, "disk full")
-    lock = io.lock(system.any_path(state_file(".lock")))
-    process = start_command("backup")
-    expect process.wait_for_exit(25s) is none
-    _ = take lock
-    expect process.wait_for_exit(1s) == 1 and process.stdout() == "" and process.stderr() == ""
-  })
-}
-
 type Problem = disk | network | password
 type Step = fail_with(Problem) | succeed | pass_time(twenty_minutes: u8)
 
@@ -468,52 +287,6 @@ test "whatever fails during a run, no count is lost or given in two notices" (tu
 
     expect counted_in(printed) == silenced
       or (was_cut_off and turn is :repeat and counted_in(printed) == silenced + 1)
-  })
-}
-
-test "whatever fails as a blip ends, the next failure is new unless the run showed trouble" {
-  set_time_limit(120s)  // --thorough runs it again for each fault.
-  with_tool(() => {
-    _ = run_backup(1, "disk full")
-    since = Clock.now()
-    set_time(5m)
-    backup_ends(0)
-    result = simulate(() => run_command("--blip 1h backup"))
-
-    // The date may jump, or the job hang, and then it's no blip.
-    is_blip = 0s <= Clock.now() - since < 1h
-    expect if is_blip {
-      not result.stdout.contains("RECOVERED")
-    } else {
-      result != CommandResult {}
-    }
-
-    next = run_backup(1, "disk full")
-    expect not next.contains("RECOVERED")
-    if result == CommandResult {} { expect next.starts_with("NEW FAILURE") }
-  })
-}
-
-test "a blip that ends among overlapping failures loses no count" {
-  with_tool(() => {
-    _ = run_backup(1, "disk full")
-    Exec.register("fixed", Script {})
-    commands = ["backup", "--name backup --blip 1h fixed", "backup"]
-    results = simulate(only: [], () => tasks.map_index(3, i => run_command(commands[i])))
-    silenced = results.count(result => result.exit_code == 1 and result.stdout == "")
-    expect counted_in(results[1].stdout) + counted_in(run_backup(0, options: "--blip 1h"))
-      == silenced
-  })
-}
-
-test "the success that ends a blip still prints a reminder that nobody could read" {
-  with_tool(() => {
-    expect report_after("disk full", "disk full") == ""
-    set_time(13h)
-    expect run_without_reader() == 1
-    printed = run_backup(0, options: "--blip 24h")
-    expect printed.starts_with("STILL FAILING") and counted_in(printed) == 1
-    expect not printed.contains("RECOVERED") and run_backup(0) == ""
   })
 }
 
