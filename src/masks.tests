@@ -220,20 +220,20 @@ test "a number or an address after a date isn't taken for its time" {
   expect masked("2027-01-06{rest}").ends_with(rest.replace(" 06:06:11", ""))
 }
 
-// In these, @ is the number at the end of a name, and # is another small number.
+// In these, <n> is the number at the end of a name, and <m> is another small number.
 const lines_with_numbered_name: List<Text> = [
-  "dial tcp web@:#: refused",
-  "mail-@:# is down",
-  "ns_@:# is down",
-  "ip-10-0-0-@:# is down",
-  "2a@:#::1 is down",
-  "db@ May be down",
-  "\u{1b}[1mweb@:#\u{1b}[0m",
+  "dial tcp web<n>:<m>: refused",
+  "mail-<n>:<m> is down",
+  "ns_<n>:<m> is down",
+  "ip-10-0-0-<n>:<m> is down",
+  "2a<n>:<m>::1 is down",
+  "db<n> May be down",
+  "\u{1b}[1mweb<n>:<m>\u{1b}[0m",
 ]
 
 test "any number that ends a name is kept, whatever follows it" (a: u8, b: u8) {
   for template in lines_with_numbered_name {
-    line = template.replace("@", (a % 32).zero_pad(2)).replace("#", (b % 64).zero_pad(2))
+    line = template.replace("<n>", (a % 32).zero_pad(2)).replace("<m>", (b % 64).zero_pad(2))
     expect masked(line) == line
   }
 }
@@ -259,17 +259,17 @@ test "a time is masked after a color code, and after a name if it has seconds" {
 
 test "a process number is masked where the line says that it is one" {
   line = each(
-    "sshd[@]: no",
-    "pid @",
-    "(PID=@)",
-    `"pid": @,`,
-    "parent_pid=@",
-    "Process @ died",
-    "kill: (@) - No such process",
-    "/proc/@/status",
-    "run.sh: line 3: @ Killed sort",
+    "sshd[<pid>]: no",
+    "pid <pid>",
+    "(PID=<pid>)",
+    `"pid": <pid>,`,
+    "parent_pid=<pid>",
+    "Process <pid> died",
+    "kill: (<pid>) - No such process",
+    "/proc/<pid>/status",
+    "run.sh: line 3: <pid> Killed sort",
   )
-  expect masked(line.replace("@", "812")) == line.replace("@", "<pid>")
+  expect masked(line.replace("<pid>", "812")) == line
 }
 
 expect masked("lock.4711 is held by 4711, not 47110") == "lock.<pid> is held by <pid>, not 47110"
@@ -289,67 +289,67 @@ fn masked_by_words(line: Str) -> Text {
 }
 
 const lines_with_pid: List<Text> = [
-  "Out of memory: Killed process @ (java)",
-  "nginx: worker process @ exited on signal 9",
-  "Process @ waits for ShareLock; blocked by process @.",
-  "E: Could not get lock. It is held by process @",
-  "process @ is still running",
-  "process @ does not exist",
-  "process '@' has gone, as has process #@, and process (@)",
-  "Process: @ ExecStart=/bin/backup (code=exited)",
-  "(process:@): GLib-CRITICAL",
-  `{"level": "error", "process": @,"line": 7}`,
-  "level=error process=@ parent_process=@",
-  "No such process: @",
-  "Sending SIGTERM to process @",
-  "Cannot attach to process @: not permitted",
-  "failed to kill process @",
-  "failed to kill @",
-  "kill: @: no such process",
-  "process id @",
-  "process_id=@",
-  `{"processId": @}`,
-  "(node:@) Warning: old",
-  "==@==ERROR: AddressSanitizer",
-  "run.sh: line 3: @ Aborted (core dumped)",
+  "Out of memory: Killed process <pid> (java)",
+  "nginx: worker process <pid> exited on signal 9",
+  "Process <pid> waits for ShareLock; blocked by process <pid>.",
+  "E: Could not get lock. It is held by process <pid>",
+  "process <pid> is still running",
+  "process <pid> does not exist",
+  "process '<pid>' has gone, as has process #<pid>, and process (<pid>)",
+  "Process: <pid> ExecStart=/bin/backup (code=exited)",
+  "(process:<pid>): GLib-CRITICAL",
+  `{"level": "error", "process": <pid>,"line": 7}`,
+  "level=error process=<pid> parent_process=<pid>",
+  "No such process: <pid>",
+  "Sending SIGTERM to process <pid>",
+  "Cannot attach to process <pid>: not permitted",
+  "failed to kill process <pid>",
+  "failed to kill <pid>",
+  "kill: <pid>: no such process",
+  "process id <pid>",
+  "process_id=<pid>",
+  `{"processId": <pid>}`,
+  "(node:<pid>) Warning: old",
+  "==<pid>==ERROR: AddressSanitizer",
+  "run.sh: line 3: <pid> Aborted (core dumped)",
 ]
 
 test "any process number is masked where the words around it mean a process" (pid: Pid) {
   for line in lines_with_pid {
-    expect masked_by_words(line.replace("@", "{pid}")) == line.replace("@", "<pid>")
+    expect masked_by_words(line.replace("<pid>", "{pid}")) == line
   }
 }
 
 const lines_with_other_number: List<Text> = [
-  "failed to process @ records",
-  "Unable to process @ of 20",
-  "signup: failed to process @",
-  "could not process (@)",
-  "can't process #@",
-  "couldn’t process @",
-  "failed to fetch and process @ files",
-  "Process @ invoices: FAILED",
-  "failed to process: @ Not Found",
-  "exit code of child process: @",
-  "post_process: @",
-  "post-process @ failed",
-  "process '@_sales.csv': no",
-  "process @.csv: no",
-  "process @% done",
-  "POST /api/process @",
-  "cannot open /data/process/@",
-  "host process@ is down",
-  "failed to kill @ workers",
-  "POST /jobs/kill @",
-  "HTTP @ Aborted",
-  "no route to node:@",
-  "expected status==@==ok",
-  "errno=@ Broken pipe",
+  "failed to process <n> records",
+  "Unable to process <n> of 20",
+  "signup: failed to process <n>",
+  "could not process (<n>)",
+  "can't process #<n>",
+  "couldn’t process <n>",
+  "failed to fetch and process <n> files",
+  "Process <n> invoices: FAILED",
+  "failed to process: <n> Not Found",
+  "exit code of child process: <n>",
+  "post_process: <n>",
+  "post-process <n> failed",
+  "process '<n>_sales.csv': no",
+  "process <n>.csv: no",
+  "process <n>% done",
+  "POST /api/process <n>",
+  "cannot open /data/process/<n>",
+  "host process<n> is down",
+  "failed to kill <n> workers",
+  "POST /jobs/kill <n>",
+  "HTTP <n> Aborted",
+  "no route to node:<n>",
+  "expected status==<n>==ok",
+  "errno=<n> Broken pipe",
 ]
 
 test "any count, code or name is kept, even beside a word such as process" (number: Pid) {
   for template in lines_with_other_number {
-    line = template.replace("@", "{number}")
+    line = template.replace("<n>", "{number}")
     expect masked_by_words(line) == line
   }
 }
@@ -366,10 +366,23 @@ const common_signals: List<Text> = [
   "Terminated",
 ]
 
-// In these, @ is a word. No shell puts a process number after one.
+// No shell puts a process number after one of these.
 const other_leads: List<Text> = [
-  "@", "@ ", "@-", "@:", "@ 10.0.0.", "@ failed: ", "@: @: ", "@: 2: ", "@: line 2 ", "@: line 2:",
-  "@: line 2: @ ", "@: line @: ", "@line 2: ", "@: line 2: 3 of ", "error: ",
+  "<word>",
+  "<word> ",
+  "<word>-",
+  "<word>:",
+  "<word> 10.0.0.",
+  "<word> failed: ",
+  "<word>: <word>: ",
+  "<word>: 2: ",
+  "<word>: line 2 ",
+  "<word>: line 2:",
+  "<word>: line 2: <word> ",
+  "<word>: line <word>: ",
+  "<word>line 2: ",
+  "<word>: line 2: 3 of ",
+  "error: ",
 ]
 
 test "a signal's name marks a number only where a shell puts one" (word: Word, number: Pid) {
@@ -386,7 +399,7 @@ test "a signal's name marks a number only where a shell puts one" (word: Word, n
     }
 
     for lead in other_leads {
-      line = "{lead.replace("@", name)}{number} {signal} sort"
+      line = "{lead.replace("<word>", name)}{number} {signal} sort"
       expect masked_by_words(line) == line
     }
   }
@@ -412,17 +425,21 @@ test "any other outcome marks a number only after a line's number, or in a pipel
   ]
 
   for outcome in outcomes {
-    for template in ["./@: line 2: # {outcome} @", "# {outcome} | @", "# {outcome}| @"] {
-      line = template.replace("@", name)
-      expect masked_by_words(line.replace("#", "{number}")) == line.replace("#", "<pid>")
+    for template in [
+      "./<word>: line 2: <pid> {outcome} <word>",
+      "<pid> {outcome} | <word>",
+      "<pid> {outcome}| <word>",
+    ] {
+      line = template.replace("<word>", name)
+      expect masked_by_words(line.replace("<pid>", "{number}")) == line
     }
 
     for rest in ["", " {name}", " {name} | cat"] {
       expect masked_by_words("{number} {outcome}{rest}") == "{number} {outcome}{rest}"
     }
 
-    for lead in other_leads[..] + ["@: "] {
-      line = "{lead.replace("@", name)}{number} {outcome} | cat"
+    for lead in other_leads[..] + ["<word>: "] {
+      line = "{lead.replace("<word>", name)}{number} {outcome} | cat"
       expect masked_by_words(line) == line
     }
   }
@@ -466,8 +483,11 @@ test "any time leads to a process number, with or without square brackets" (ms: 
 
   for format in formats {
     stamp = formatted(Moment.from_ms(ms), format)
-    for template in ["@ ", "[@] ", "[@]", "[ @ ] ", "ERROR [@] ", "[ERROR][@]", "[06:06] [@] "] {
-      lead = template.replace("@", stamp)
+    for template in [
+      "<time> ", "[<time>] ", "[<time>]", "[ <time> ] ", "ERROR [<time>] ", "[ERROR][<time>]",
+      "[06:06] [<time>] ",
+    ] {
+      lead = template.replace("<time>", stamp)
       expect masked_by_words("{lead}[{100 + pid}]: failed [500]: no")
         == "{masked_by_words(lead)}[<pid>]: failed [500]: no"
     }
@@ -476,13 +496,23 @@ test "any time leads to a process number, with or without square brackets" (ms: 
 
 test "any code is kept after brackets that aren't a time's own" (word: Word, code: Pid) {
   leads = [
-    "[@] ", "[812] ", "[] ", "06:06:11] ", "[@] 06:06:11] ", "[06:06:11]] ", "[06:06:11] @ ",
-    "[06:06:11] [@] ", "[06:06:11 @] ", "[@ at 06:06:11] ", "[@ after 12 ms] ",
+    "[<word>] ",
+    "[812] ",
+    "[] ",
+    "06:06:11] ",
+    "[<word>] 06:06:11] ",
+    "[06:06:11]] ",
+    "[06:06:11] <word> ",
+    "[06:06:11] [<word>] ",
+    "[06:06:11 <word>] ",
+    "[<word> at 06:06:11] ",
+    "[<word> after 12 ms] ",
   ]
 
   for lead in leads {
     brackets = "[{100 + code}]: no"
-    expect masked_by_words(lead.replace("@", "x{spelled(word)}") + brackets).ends_with(brackets)
+    expect masked_by_words(lead.replace("<word>", "x{spelled(word)}") + brackets)
+      .ends_with(brackets)
   }
 }
 
@@ -494,7 +524,7 @@ table Blank | text: Str {
 test "any gap counts as one space" (first: Blank, rest: List<Blank>) {
   gap = first.text + rest.map(blank => blank.text).join("")
   for template in lines_with_pid[..] + lines_with_other_number + ["Jan 6 06:06:11 took 3 s"] {
-    line = template.replace("@", "812")
+    line = template.replace("<pid>", "812").replace("<n>", "812")
     expect masked(line.replace(" ", gap)) == masked(line)
   }
 }
@@ -534,25 +564,25 @@ expect masked("/tmp/tmpaaaaaaaa-1970-01-01.csv") == "/tmp/<temp>"
 fn spelled(word: [Letter]) -> Text { word.map(letter => "{Char(letter)}").join("") }
 
 const lines_with_chosen_name: List<Text> = [
-  "/tmp/@.csv: no",
-  "/tmp/@.parquet: no",
-  "/var/tmp/@.tar.bz2: no",
-  "/scratch/U@.csv: no",
-  "/tmp/@2.db is locked.",
-  "/srv/app/tmp/@: no",
-  "/srv/app/tmp/user-@/index: no",
-  "/home/josé/tmp/@: no",
-  "~/tmp/@: no",
-  "./tmp/@1: no",
-  "https://example.com/tmp/@",
-  "/srv/scratch/@: no",
-  "/srv/@.parquet.tmp: no",
-  "table tmp_@ is missing",
+  "/tmp/<word>.csv: no",
+  "/tmp/<word>.parquet: no",
+  "/var/tmp/<word>.tar.bz2: no",
+  "/scratch/U<word>.csv: no",
+  "/tmp/<word>2.db is locked.",
+  "/srv/app/tmp/<word>: no",
+  "/srv/app/tmp/user-<word>/index: no",
+  "/home/josé/tmp/<word>: no",
+  "~/tmp/<word>: no",
+  "./tmp/<word>1: no",
+  "https://example.com/tmp/<word>",
+  "/srv/scratch/<word>: no",
+  "/srv/<word>.parquet.tmp: no",
+  "table tmp_<word> is missing",
 ]
 
 test "any name that a person chose is kept, even in or beside a tmp" (word: Word) {
   for template in lines_with_chosen_name {
-    line = template.replace("@", spelled(word))
+    line = template.replace("<word>", spelled(word))
     expect masked(line) == line
   }
 }
@@ -565,18 +595,18 @@ test "a name with a date in it loses only the date" (word: Word, seconds: u32) {
   }
 }
 
-// Each is a kept name, cut at a place before its extension. @ is a word.
+// Each is a kept name, cut at a place before its extension.
 const cut_names: List<(Text, Text)> = [
-  ("/tmp/@", ".csv"),
-  ("/tmp/@1", ".sql"),
-  ("/tmp/@", "12.tar.gz"),
-  ("/tmp/", "U@.csv"),
-  ("/var/tmp/U", "@2.parquet"),
-  ("/scratch/@_12", ".csv"),
-  ("/srv/app/tmp/@1", ""),
-  ("/srv/app/tmp/@1", ".log"),
-  ("/srv/@1", ".csv.tmp"),
-  ("/srv/@", "1.csv.tmp"),
+  ("/tmp/<word>", ".csv"),
+  ("/tmp/<word>1", ".sql"),
+  ("/tmp/<word>", "12.tar.gz"),
+  ("/tmp/", "U<word>.csv"),
+  ("/var/tmp/U", "<word>2.parquet"),
+  ("/scratch/<word>_12", ".csv"),
+  ("/srv/app/tmp/<word>1", ""),
+  ("/srv/app/tmp/<word>1", ".log"),
+  ("/srv/<word>1", ".csv.tmp"),
+  ("/srv/<word>", "1.csv.tmp"),
   ("tmp.customers", ""),
   ("tmp_order1", ".csv"),
   ("tmpl_headers", ".html"),
@@ -589,7 +619,11 @@ test "any kept name stays kept with a *, an @ or an accented letter" (word: Word
   ) + [[0xe9]]
   for (start, end) in cut_names {
     for addition in additions {
-      line = concat([start.replace("@", spelled(word)), addition, end.replace("@", spelled(word))])
+      line = concat([
+        start.replace("<word>", spelled(word)),
+        addition,
+        end.replace("<word>", spelled(word)),
+      ])
       expect mask(line, example) == line
     }
   }
@@ -597,10 +631,10 @@ test "any kept name stays kept with a *, an @ or an accented letter" (word: Word
 
 test "a kept name stays kept with an address, or with several additions" (word: Word) {
   for rest in [
-    "1@example.com.eml", "@mail.example.org.eml", "1-*-é*.csv.", "1_#_*.sql", "é-#.csv",
+    "1@example.com.eml", "@mail.example.org.eml", "1-*-é*.csv.", "1_<date>_*.sql", "é-<date>.csv",
   ] {
     line = "/tmp/{spelled(word)}{rest}"
-    expect masked(line.replace("#", "2027-01-06T06:06:11")) == line.replace("#", "<date>")
+    expect masked(line.replace("<date>", "2027-01-06T06:06:11")) == line
   }
 }
 
@@ -609,10 +643,14 @@ test "any kept name loses only the date that's added to it" (word: Word, ms: Mil
     date = formatted(Moment.from_ms(ms), format)
     for (start, end) in cut_names {
       // A date in the middle of a word would run into what follows it.
-      if end.starts_with("1") or end.starts_with("@") { continue }
-      for addition in if start.ends_with("/") { ["#-", "#_"] } else { ["-#", "_#"] } {
-        line = "{start}{addition}{end}".replace("@", spelled(word))
-        expect masked(line.replace("#", date)) == line.replace("#", "<date>")
+      if end.starts_with("1") or end.starts_with("<word>") { continue }
+      for addition in if start.ends_with("/") {
+        ["<date>-", "<date>_"]
+      } else {
+        ["-<date>", "_<date>"]
+      } {
+        line = "{start}{addition}{end}".replace("<word>", spelled(word))
+        expect masked(line.replace("<date>", date)) == line
       }
     }
   }
@@ -620,9 +658,9 @@ test "any kept name loses only the date that's added to it" (word: Word, ms: Mil
 
 test "a kept name stays kept with a compact time in UTC" (word: Word, ms: Millis) {
   stamp = formatted(Moment.from_ms(ms), "%Y%m%dT%H%M%S")
-  for name in ["@-#Z.csv", "@1_#Z.sql", "#Z-U@.csv"] {
-    line = "/tmp/{name.replace("@", spelled(word))}"
-    expect masked(line.replace("#", stamp)) == line.replace("#", "<date>")
+  for name in ["<word>-<date>Z.csv", "<word>1_<date>Z.sql", "<date>Z-U<word>.csv"] {
+    line = "/tmp/{name.replace("<word>", spelled(word))}"
+    expect masked(line.replace("<date>", stamp)) == line
   }
 
   expect masked("/tmp/{spelled(word)}-{stamp}Zq7xPb.csv") == "/tmp/<temp>"
@@ -746,8 +784,13 @@ test "a name is judged alike however its folder is spelled" (word: Word, number:
 
 test "a copy that's made beside a file loses only its random part" (word: Word, number: u16) {
   random_part = "xQ{number.hex(4)}"
-  for path in ["/etc/sed@", "./sed@", "/backup/.{spelled(word)}.csv.@", ".{spelled(word)}.@"] {
-    expect masked("'{path.replace("@", random_part)}': no") == "'{path.replace("@", "<temp>")}': no"
+  for path in [
+    "/etc/sed<temp>",
+    "./sed<temp>",
+    "/backup/.{spelled(word)}.csv.<temp>",
+    ".{spelled(word)}.<temp>",
+  ] {
+    expect masked("'{path.replace("<temp>", random_part)}': no") == "'{path}': no"
   }
 }
 

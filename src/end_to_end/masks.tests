@@ -38,20 +38,22 @@ test "a failure is silenced though another process number follows its time in br
 
 test "npm's failure is silenced, though its log has a new name each time" {
   with_tool(() => {
-    message = "npm error A complete log is in: /home/ann/.npm/_logs/2027-01-06T$Z-debug-0.log"
-    expect report_after(message.replace("$", "06_00_00_123"), message.replace("$", "06_05_01_907"))
-      == ""
+    message = "npm error A complete log is in: /home/ann/.npm/_logs/2027-01-06T<time>Z-debug-0.log"
+    expect report_after(
+      message.replace("<time>", "06_00_00_123"),
+      message.replace("<time>", "06_05_01_907"),
+    ) == ""
   })
 }
 
 test "a failure is silenced though sed, rsync or mktemp made another temporary name" {
   with_tool(() => {
     message = each(
-      "sed: couldn't open temporary file /etc/sed$: Read-only file system",
-      `rsync: [receiver] mkstemp "/backup/.users.csv.$" failed: Permission denied (13)`,
-      "cannot parse /scratch//job.$",
+      "sed: couldn't open temporary file /etc/sed<temp>: Read-only file system",
+      `rsync: [receiver] mkstemp "/backup/.users.csv.<temp>" failed: Permission denied (13)`,
+      "cannot parse /scratch//job.<temp>",
     )
-    (first, second) = (message.replace("$", "yvLMRD"), message.replace("$", "rv4vmv"))
+    (first, second) = (message.replace("<temp>", "yvLMRD"), message.replace("<temp>", "rv4vmv"))
     expect report_after(first, second, "TMPDIR=/scratch/") == ""
   })
 }
