@@ -1,3 +1,5 @@
+import ./masks { moment_before_2100 }
+
 fn ending(
   stderr: Str,
   stdout: Str = "",
@@ -75,7 +77,7 @@ table Trouble | text: Str {
 data Noise { seconds: u32, pid: u16, name: u32 }
 
 fn noisy_lines(trouble: Trouble, noise: Noise) -> List<Text> {
-  date = Moment.from_seconds(Int(noise.seconds) % 4_102_444_800)  // This is before the year 2100.
+  date = moment_before_2100(noise.seconds)
   pid = 100 + Int(noise.pid)
   name = "xQ{noise.name.hex(8)}"
   [

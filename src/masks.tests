@@ -9,6 +9,68 @@ const example = Context {
 
 fn masked(line: Str) -> Text { mask(line, example).utf8_lossy() }
 
+// A run's own number is masked wherever it stands, so these tests have none.
+fn masked_by_words(line: Str) -> Text {
+  mask(line, Context { ..example, job_pid: none }).utf8_lossy()
+}
+
+type Pid = Int where 1 <= it <= 4_194_304
+
+type Letter = u8 where 'a' <= it <= 'z'
+type Word = List<Letter> where 1 <= it.size <= 12 and not is_marker(spelled(it))
+
+// These words say that a name is temporary or has a process number, so they're meant to be masked.
+fn is_marker(word: Str) -> Bool {
+  word.starts_with("tmp") or word is "pid" | "ppid" | "pgid" | "tid"
+}
+
+fn spelled(word: [Letter]) -> Text { word.map(letter => "{Char(letter)}").join("") }
+
+// A date's year is only recognized up to 2099.
+const seconds_to_2100 = 4_102_444_800
+
+type Millis = Int where 0 <= it < seconds_to_2100 * 1000
+
+pub fn moment_before_2100(seconds: u32) -> Moment {
+  Moment.from_seconds(Int(seconds) % seconds_to_2100)
+}
+
+// Writes a moment as strftime would. As in Go, %3 is the hour with no padding, and %o ends "6th".
+fn formatted(moment: Moment, format: Str) -> Text {
+  [_, day, month, year, clock, _] =
+    time.format_http(moment).words().list().map(word => "{word}") else panic("that's an HTTP date")
+  hour = clock[..2].to_int() else panic("it starts with the hour")
+  month_number = copy time.format(moment)[5..7]
+  fields: List<(Text, Text)> = [
+    ("%Y", year),
+    ("%y", year[2..]),
+    ("%m", month_number),
+    ("%-m", month_number.trim_prefix("0")),
+    ("%b", month),
+    ("%^b", month.upper_ascii()),
+    ("%d", day),
+    ("%-d", day.trim_prefix("0")),
+    ("%o", ordinal_ending(day)),
+    ("%H", clock[..2]),
+    ("%3", "{(hour + 11) % 12 + 1}"),
+    ("%M", clock[3..5]),
+    ("%S", clock[6..]),
+    ("%L", (moment.ms() % 1000).zero_pad(3)),
+    ("%p", if hour < 12 { "AM" } else { "PM" }),
+  ]
+
+  var text = copy format
+  for (field, value) in fields { text = text.replace(field, value) }
+  text
+}
+
+table ordinal_ending(day: Str) -> Str {
+  "01" or "21" or "31" => "st"
+  "02" or "22"         => "nd"
+  "03" or "23"         => "rd"
+  else                 => "th"
+}
+
 test "the usual ways to write a date are masked whole" {
   date = each(
     "2027-01-06",
@@ -62,47 +124,9 @@ expect masked("06:06:11 POST /a") == "<time> POST /a"
 expect masked("2027-01-06 06:06:11 2003 (HY000)") == "<date> 2003 (HY000)"
 
 test "any moment is masked, as the library writes it" (seconds: u32) {
-  moment = Moment.from_seconds(Int(seconds) % 4_102_444_800)  // This is before the year 2100.
+  moment = moment_before_2100(seconds)
   expect masked("{time.format(moment)} x {time.format_http(moment)}") == "<date> x <date>"
 }
-
-// Writes a moment as strftime would. As in Go, %3 is the hour with no padding, and %o ends "6th".
-fn formatted(moment: Moment, format: Str) -> Text {
-  [_, day, month, year, clock, _] =
-    time.format_http(moment).words().list().map(word => "{word}") else panic("that's an HTTP date")
-  hour = clock[..2].to_int() else panic("it starts with the hour")
-  month_number = copy time.format(moment)[5..7]
-  fields: List<(Text, Text)> = [
-    ("%Y", year),
-    ("%y", year[2..]),
-    ("%m", month_number),
-    ("%-m", month_number.trim_prefix("0")),
-    ("%b", month),
-    ("%^b", month.upper_ascii()),
-    ("%d", day),
-    ("%-d", day.trim_prefix("0")),
-    ("%o", ordinal_ending(day)),
-    ("%H", clock[..2]),
-    ("%3", "{(hour + 11) % 12 + 1}"),
-    ("%M", clock[3..5]),
-    ("%S", clock[6..]),
-    ("%L", (moment.ms() % 1000).zero_pad(3)),
-    ("%p", if hour < 12 { "AM" } else { "PM" }),
-  ]
-
-  var text = copy format
-  for (field, value) in fields { text = text.replace(field, value) }
-  text
-}
-
-table ordinal_ending(day: Str) -> Str {
-  "01" or "21" or "31" => "st"
-  "02" or "22"         => "nd"
-  "03" or "23"         => "rd"
-  else                 => "th"
-}
-
-type Millis = Int where 0 <= it < 4_102_444_800_000  // This is before the year 2100.
 
 test "any usual date is masked with any usual time of day" (ms: Millis) {
   times = ["%H:%M", "%H:%M:%S", "%H:%M:%S.%L", "%3:%M %p", "%3:%M%p", "%3:%M:%S%p"]
@@ -239,7 +263,7 @@ test "any number that ends a name is kept, whatever follows it" (a: u8, b: u8) {
 }
 
 test "a date takes no number from the words before it" (number: u8, seconds: u32) {
-  moment = Moment.from_seconds(Int(seconds) % 4_102_444_800)
+  moment = moment_before_2100(seconds)
   day = 1 + seconds % 28
   for date in [time.format(moment), "Jan {day} 06:06:11", "May {day}, 2027", "{day} Jan 06:06"] {
     for lead in ["disk{number % 40}", "error {number % 40}"] {
@@ -279,13 +303,6 @@ expect masked("line 3:   812 Killed") == masked("line 3: 90210 Killed")
 test "other numbers aren't taken for process numbers" {
   line = each("SQLSTATE[23000]: no", "make[1]: no", "rows[812] is bad", "[404] gone", "rapid 812")
   expect masked(line) == line
-}
-
-type Pid = Int where 1 <= it <= 4_194_304
-
-// A run's own number is masked wherever it stands, so these tests have none.
-fn masked_by_words(line: Str) -> Text {
-  mask(line, Context { ..example, job_pid: none }).utf8_lossy()
 }
 
 const lines_with_pid: List<Text> = [
@@ -549,19 +566,9 @@ test "names that a person chose are kept" {
   expect masked(line) == line
 }
 
-type Letter = u8 where 'a' <= it <= 'z'
-type Word = List<Letter> where 1 <= it.size <= 12 and not is_marker(spelled(it))
-
-// These words say that a name is temporary or has a process number, so they're meant to be masked.
-fn is_marker(word: Str) -> Bool {
-  word.starts_with("tmp") or word is "pid" | "ppid" | "pgid" | "tid"
-}
-
 expect masked("/tmp/processid2.db") == "/tmp/processid2.db"
 expect masked("/tmp/pid2.db") == "/tmp/pid<pid>.db"
 expect masked("/tmp/tmpaaaaaaaa-1970-01-01.csv") == "/tmp/<temp>"
-
-fn spelled(word: [Letter]) -> Text { word.map(letter => "{Char(letter)}").join("") }
 
 const lines_with_chosen_name: List<Text> = [
   "/tmp/<word>.csv: no",
@@ -584,14 +591,6 @@ test "any name that a person chose is kept, even in or beside a tmp" (word: Word
   for template in lines_with_chosen_name {
     line = template.replace("<word>", spelled(word))
     expect masked(line) == line
-  }
-}
-
-test "a name with a date in it loses only the date" (word: Word, seconds: u32) {
-  moment = Moment.from_seconds(Int(seconds) % 4_102_444_800)
-  name = spelled(word)
-  for date in [time.format(moment), "{time.date(moment)}", "{time.date(moment)}".replace("-", "")] {
-    expect masked("/tmp/{name}-{date}.csv: no") == "/tmp/{name}-<date>.csv: no"
   }
 }
 
@@ -639,7 +638,8 @@ test "a kept name stays kept with an address, or with several additions" (word: 
 }
 
 test "any kept name loses only the date that's added to it" (word: Word, ms: Millis) {
-  for format in ["%Y-%m-%d", "%Y%m%d", "%Y%m%dT%H%M%S", "%Y-%m-%d_%H:%M:%S"] {
+  formats = ["%Y-%m-%d", "%Y%m%d", "%Y%m%dT%H%M%S", "%Y-%m-%d_%H:%M:%S", "%Y-%m-%dT%H:%M:%S.%LZ"]
+  for format in formats {
     date = formatted(Moment.from_ms(ms), format)
     for (start, end) in cut_names {
       // A date in the middle of a word would run into what follows it.
@@ -649,8 +649,8 @@ test "any kept name loses only the date that's added to it" (word: Word, ms: Mil
       } else {
         ["-<date>", "_<date>"]
       } {
-        line = "{start}{addition}{end}".replace("<word>", spelled(word))
-        expect masked(line.replace("<date>", date)) == line
+        path = "{start}{addition}{end}".replace("<word>", spelled(word))
+        for line in [path, "{path}: no"] { expect masked(line.replace("<date>", date)) == line }
       }
     }
   }
