@@ -34,13 +34,9 @@ until_told end waits
 touch ended
 END
 
-# Lists the folders in /proc of the processes that can read the daemon's pipes.
+# Lists the numbers of the processes that can read the daemon's pipes.
 readers() {
-  ls -l /proc/[0-9]*/fd/* 2> /dev/null | grep '^lr' | grep -Ff pipes | grep -o '/proc/[0-9]*' || true
-}
-
-has_ended() {
-  ! grep -qs '^State:.[^Z]' "$1/status"
+  ls -l /proc/[0-9]*/fd/* 2> /dev/null | grep '^lr' | grep -Ff pipes | cut -d/ -f3
 }
 
 # Runs one job with a daemon, in a folder of its own.
@@ -70,33 +66,30 @@ try_job() (
   [ "$code" != 0 ] || expect_silence
 
   touch go
-  eventually test -e wrote || fail "$name: the daemon was killed or blocked"
+  within 30 test -e wrote || fail "$name: the daemon was killed or blocked"
 
   left=$(readers)
   [ -n "$left" ] || fail "$name: no reader was found"
   for reader in $left; do
-    held=$(readlink "$reader"/fd/* "$reader/cwd" | grep -vxF -f pipes -e /dev/null -e /) || true
+    held=$(readlink "/proc/$reader"/fd/* "/proc/$reader/cwd" |
+      grep -vxF -f pipes -e /dev/null -e /) || true
     [ -z "$held" ] || fail "$name: a reader holds $held"
-    kilobytes=$(awk '/^VmRSS/ { print $2 }' "$reader/status")
+    kilobytes=$(awk '/^VmRSS/ { print $2 }' "/proc/$reader/status")
     [ "$kilobytes" -lt 50000 ] || fail "$name: a reader takes $kilobytes kB"
   done
 
   touch close
-  for reader in $left; do eventually has_ended "$reader" || fail "$name: a reader is left"; done
+  for reader in $left; do within 30 has_ended "$reader" || fail "$name: a reader is left"; done
   touch end
-  eventually test -e ended || fail "$name: the daemon didn't outlive its readers"
+  within 30 test -e ended || fail "$name: the daemon didn't outlive its readers"
 )
 
-runs=
 for ending in succeeds has-no-path fails is-killed hangs; do
   for streams in 1 2 '1 2'; do
     for habit in waits chats; do
-      try_job "$ending" "$streams" "$habit" &
-      runs="$runs $!"
+      start_beside try_job "$ending" "$streams" "$habit"
     done
   done
 done
 
-failures=0
-for run in $runs; do wait "$run" || failures=$((failures + 1)); done
-[ "$failures" = 0 ]
+expect_all_passed

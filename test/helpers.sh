@@ -26,11 +26,37 @@ expect_silence() {
   [ ! -s out ] && [ ! -s err ] || fail "expected silence, but got: $(cat out err)"
 }
 
-# Tries a command until it succeeds, for up to 30 s.
-eventually() {
-  for _ in $(seq 300); do
+# Tries the command after $1 until it succeeds, for up to $1 seconds.
+within() {
+  tries=$(($1 * 10))
+  shift
+  for _ in $(seq "$tries"); do
     "$@" && return
     sleep 0.1
   done
   return 1
+}
+
+# Prints the letter for the state of process $1, such as S for sleeping, or nothing if it's gone.
+state_of() {
+  grep -s '^State:' "/proc/$1/status" | cut -c8
+}
+
+# A process that nobody has reaped counts as ended.
+has_ended() {
+  case $(state_of "$1") in '' | Z) true ;; *) false ;; esac
+}
+
+# Starts a command that runs side by side with the others that were started this way.
+side_runs=
+start_beside() {
+  "$@" &
+  side_runs="$side_runs $!"
+}
+
+# Waits for all of those commands, and fails if any did.
+expect_all_passed() {
+  failures=0
+  for run in $side_runs; do wait "$run" || failures=$((failures + 1)); done
+  [ "$failures" = 0 ] || fail "$failures of the runs failed"
 }

@@ -3,13 +3,11 @@
 set -eu
 . "$(dirname "$0")/helpers.sh"
 
-# Waits up to 5 s for a process to end. One that nobody has reaped counts as ended.
-expect_ended() {
-  for _ in $(seq 50); do
-    grep -qs '^State:.[^Z]' "/proc/$1/status" || return 0
-    sleep 0.1
-  done
-  fail "process $1 is still running"
+# Checks that the process in the file `daemon` was neither killed nor stopped, and then ends it.
+expect_daemon_spared() {
+  state=$(state_of "$(cat daemon)")
+  kill "$(cat daemon)"
+  [ "$state" = S ] || fail "the daemon's state was $state"
 }
 
 hush_exits 0 sh -c 'echo chatter; echo warning >&2'
@@ -33,19 +31,17 @@ printf 'input hello \377\n' | cmp - got
 
 # A daemon that holds the job's output open neither delays the report nor is killed.
 hush_exits 1 sh -c 'sleep 60 & echo $! > daemon; exit 1'
-state=$(cut -d' ' -f3 "/proc/$(cat daemon)/stat")
-kill "$(cat daemon)"
-[ "$state" = S ] || fail "the daemon's state was $state"
+expect_daemon_spared
 
 # It can still write once hush has gone.
 hush_exits 0 sh -c '(sleep 3; echo log; touch ok) &'
 expect_silence
-eventually test -e ok || fail "the daemon died as it wrote"
+within 30 test -e ok || fail "the daemon died as it wrote"
 
 # A timeout stops the commands that a script started, too.
 hush_exits 124 --timeout 1s sh -c 'sleep 60 & echo $! > child; wait'
 expect_text 'timed out'
-expect_ended "$(cat child)"
+within 5 has_ended "$(cat child)" || fail "the job's child is still running"
 
 # It gives them time to clean up, even if the script ends at once and they write to a log.
 echo 'trap "sleep 1; touch cleaned; exit 1" TERM; sleep 60 & wait' > worker
@@ -54,9 +50,7 @@ hush_exits 124 --timeout 1s sh -c 'sh worker > log 2>&1; true'
 
 # It spares the daemon of a job that ended in time.
 hush_exits 0 --timeout 1s sh -c 'sleep 60 & echo $! > daemon'
-state=$(cut -d' ' -f3 "/proc/$(cat daemon)/stat")
-kill "$(cat daemon)"
-[ "$state" = S ] || fail "the daemon's state was $state"
+expect_daemon_spared
 
 # SIGTERM reaches the job and its commands, and what the job says as it cleans up is reported.
 rm child
@@ -67,4 +61,4 @@ sleep 0.2
 kill "$wrapper"
 wait "$wrapper" && fail "the wrapper succeeded" || [ $? = 3 ]
 expect_text 'cleaned 2'
-expect_ended "$(cat child)"
+within 5 has_ended "$(cat child)" || fail "the job's child is still running"

@@ -15,17 +15,13 @@ echo $$ > pid
 for _ in $(seq 60); do sleep 1 & wait; done
 END
 
-is_running() {
-  grep -qs '^State:.[^Z]' "/proc/$(cat pid)/status"
-}
-
 # Runs one job with a helper, in a folder of its own.
 try_job() (
   ending=$1 reaction=$2 output=$3 session=$4
   name="$ending-$reaction-$output-$session"
   mkdir "$name"
   cd "$name"
-  trap '! is_running || kill -9 "$(cat pid)"' EXIT
+  trap 'has_ended "$(cat pid)" || kill -9 "$(cat pid)"' EXIT
 
   job="sh ../helper $reaction"
   [ "$session" = same ] || job="setsid $job"
@@ -43,9 +39,9 @@ try_job() (
   sleep 0.5
 
   if [ "$code" != 124 ] || [ "$session" = own ]; then
-    is_running && [ ! -e warned ] || fail "$name: the helper was signaled"
+    ! has_ended "$(cat pid)" && [ ! -e warned ] || fail "$name: the helper was signaled"
   else
-    ! is_running || fail "$name: the helper is still running"
+    has_ended "$(cat pid)" || fail "$name: the helper is still running"
     [ -e warned ] || fail "$name: the helper was killed with no warning"
     [ "$reaction" != cleans ] || [ -e cleaned ] || fail "$name: the cleanup was cut short"
     [ "$reaction-$output" != cleans-piped ] || expect_text 50000
@@ -58,18 +54,14 @@ try_job() (
   esac
 )
 
-runs=
 for ending in succeeds fails hangs resists; do
   for reaction in quits cleans stays; do
     for output in piped logged; do
       for session in same own; do
-        try_job "$ending" "$reaction" "$output" "$session" &
-        runs="$runs $!"
+        start_beside try_job "$ending" "$reaction" "$output" "$session"
       done
     done
   done
 done
 
-failures=0
-for run in $runs; do wait "$run" || failures=$((failures + 1)); done
-[ "$failures" = 0 ]
+expect_all_passed
