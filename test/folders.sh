@@ -8,7 +8,7 @@ umask 022
 # Runs a script as the job `backup`, with its history in $folder, and checks all that's printed.
 backup_prints() {
   hush_exits "$1" --state "$folder" --name backup sh -c "$2"
-  printf '%b' "$3" | cmp -s - out || fail "$2: expected '$3', but got: $(cat out)"
+  expect_output "$3"
 }
 
 disk_full='echo disk full >&2; exit 1'

@@ -22,6 +22,11 @@ expect_text() {
   grep -qF -- "$1" out || fail "expected '$1', but got: $(cat out err)"
 }
 
+# Checks all that was printed. A \n in $1 is a newline.
+expect_output() {
+  printf '%b' "$1" | cmp -s - out || fail "expected '$1', but got: $(cat out)"
+}
+
 expect_silence() {
   [ ! -s out ] && [ ! -s err ] || fail "expected silence, but got: $(cat out err)"
 }

@@ -20,6 +20,15 @@ hush_exits 126 ./not-executable
 hush_exits 137 sh -c 'kill -9 $$'
 expect_text 'killed by SIGKILL'
 
+hush_exits 127 no-such-command 'two words'
+expect_output "NEW FAILURE: no-such-command 'two words'\nEnded with: command not found\n"
+
+# What a job printed before it was killed, or before it timed out, is reported.
+printf 'row one\nrow two' | hush_exits 137 --name job sh -c 'cat; kill -9 $$'
+expect_output 'NEW FAILURE: job\nEnded with: killed by SIGKILL\n\n--- standard output ---\nrow one\nrow two\n'
+hush_exits 124 --name job --timeout 2s sh -c 'echo connecting >&2; exec sleep 8'
+expect_output 'CHANGED FAILURE: job\nEnded with: timed out\n\n--- standard error ---\nconnecting\n'
+
 echo 'echo "no first line, $1"; exit 4' > plain-script
 chmod +x plain-script
 hush_exits 4 ./plain-script 'two  words'

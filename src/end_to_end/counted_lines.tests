@@ -1,11 +1,20 @@
 // How many of a stream's last lines count.
 import server/scenarios { run_command }
-import /src/main { backup_ends, null_pointer, report_after, run_backup, with_frames, with_tool }
+import /src/main {
+  backup_ends, full_failure, null_pointer, report_after, run_backup, with_frames, with_tool,
+}
 
 with scenarios
 
 test "--lines sets how much of the output counts" {
   with_tool(() => { expect report_after("a\nb", "x\nb", "--lines 1") == "" })
+}
+
+test "with --lines 0, only the exit status counts" {
+  with_tool(() => {
+    expect run_backup(1, "disk full\n", "--lines 0") == "NEW FAILURE: backup\n{full_failure}"
+    expect run_backup(1, "no route\n", "--lines 0") == ""
+  })
 }
 
 test "another exception is printed, though its stack frames are the same" {

@@ -55,6 +55,18 @@ test "after any damage to the history, the failure is printed in full, once" (da
   })
 }
 
+test "the warning about a damaged history comes first, and says where the old file is" {
+  with_tool(() => {
+    file = "state/5e8c9902207afaeb7120430c585a445f"
+    io.make_folders("state")
+    write_file("{file}.history", "not a history\n")
+    expect run_backup(3, "disk full\n", "--state state --name job")
+      == "WARNING: job\nThe history is damaged, so its counts are lost and it starts again. "
+        + "The old file is kept as {file}.damaged\n"
+        + "\nNEW FAILURE: job\nEnded with: exit code 3\n\n--- standard error ---\ndisk full\n"
+  })
+}
+
 test "a run that succeeds reports a damaged history, once" {
   with_tool(() => {
     _ = run_backup(1)

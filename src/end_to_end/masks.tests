@@ -128,6 +128,29 @@ test "a killed pipeline is silenced if only its process numbers differ" {
   })
 }
 
+// Bash prints no words for a later part of a pipeline that ended just as the first did.
+fn wordless_bash_report(first_pid: Int) -> Text {
+  pids = List.filled_by(3, i => "{first_pid + i}".pad_start(5))
+  """
+    ./job: line 2: {pids[0]} Done                    dump
+         {pids[1]}                       | cat
+         {pids[2]} Killed                  | gzip
+
+    """
+}
+
+test "a process number with no words after it is news, unless a --mask hides it" {
+  with_tool(() => {
+    (first, second) = (wordless_bash_report(2422), wordless_bash_report(31977))
+    expect listed_as_new(report_after(first, second)) == ["31978                       | cat"]
+
+    options = `--name job --mask '{n} |'`
+    expect run_backup(137, first, options)
+      == "NEW FAILURE: job\nEnded with: exit code 137\n\n--- standard error ---\n{first}"
+    expect run_backup(137, second, options) == ""
+  })
+}
+
 test "a failure is silenced though apt, Gradle, tar or a log gave another time" {
   (first, second) = each(
     ("06:06:11: E: Unable to lock", "06:11:12: E: Unable to lock"),
