@@ -17,14 +17,9 @@ There are none.
 11. A process that my job leaves behind is never killed or blocked for writing to its output.
 
 ## Other rules
-These are settled, and so are the known limits among them.
+README.md and SPEC.md don't give these. They're settled, and so are the known limits among them.
 
 ### Reports and counts
-- A job's "ending" is how it ended (its exit code or signal) and the last lines of each of its two streams. A change further up is the same problem.
-- Blank lines, the spaces around a line and the width of a gap don't change a fingerprint. Only the last 1 MiB of each stream goes into it.
-- A job that exits with 0 has succeeded, and its output is dropped, even on standard error.
-- A problem that comes back while its incident is open is silenced, even if another came in between.
-- An open incident whose fingerprint changes, by an upgrade, another `--lines` or other patterns, is announced once more, as CHANGED FAILURE. What was silenced under its old fingerprint is counted in the next reminder or recovery notice.
 - An incident from when the default for `--lines` was 20 is known only by its last 20 lines, and rule 1 doesn't cover the others. So a failure that prints just those, with nothing above them, is silenced and counted as that incident.
 - A job has one reminder clock. A changed failure doesn't restart it, and a reminder counts all of the job's incidents.
 - A reminder is only sent by a run that fails, and shows that run's output.
@@ -35,19 +30,14 @@ These are settled, and so are the known limits among them.
 - A silenced run that finds a notice left by an interrupted run prints that notice. Rule 2 wins over rule 5.
 
 ### Blips
-- A blip gets its RECOVERED notice if it has silenced failures that no reminder has counted. Rule 2 outranks `--blip`.
 - An outage is timed to the microsecond, though a notice shows only whole seconds.
-- Its two times are those that the history recorded. So it starts again after a damaged history, and a run that can't use the history neither starts nor ends it. What's left of a long outage after such damage can pass for a blip, in spite of rule 6.
-- The success that ends a blip still prints a warning about the history, or a notice that an interrupted run left.
+- An outage's two times are those that the history recorded. So it starts again after a damaged history, and a run that can't use the history neither starts nor ends it. What's left of a long outage after such damage can pass for a blip, in spite of rule 6.
 
 ### Patterns
-- A gap is a run of spaces and tabs. Patterns that differ only in the width of a gap are the same pattern.
 - A pattern isn't trimmed, though lines are. So "retrying " doesn't match at the end of a line.
 - The argument after `--mask`, `--skip` or `--keep` is its pattern, even if it starts with a dash.
 - With patterns, it counts where a line has a hidden part, but not how long that is or which mask hid it.
-- The job's own process number is masked wherever it appears, even in a count that happens to equal it, unless `--keep` matches it.
 - With patterns, a line that starts above a stream's last 1 MiB and ends inside it counts whole, so that a pattern can match it. One that starts more than 2 MiB from the end is seen from there on.
-- Skipped lines use up the last 1 MiB of a stream, as blank lines do. So a change in a message with more than 1 MiB of skipped lines below it, in the same stream, is silenced.
 - Going back to earlier patterns finds their incidents again, if those are still open.
 
 ### What's new since the last failure
@@ -68,8 +58,9 @@ These are settled, and so are the known limits among them.
   - A Unix time isn't taken for a name's date, nor `\303\251` for an accented letter. So /tmp/users-1799215570.csv is masked whole. So is a name with a stamp that the date's mask only partly fits, as in users-20270106T060611+0100.csv and users-2027-01-06T06:06:11.7z.
   - Any folder named tmp counts as temporary for a name with `.tmp.` in it. So /srv/app/tmp/analytics.tmp.orders is masked.
   - Any other random name outside those folders, or further down in them, is kept. So /tmp/app/job.Gq7xPb is new on every run.
+- **The job's own process number** is masked wherever it appears, even in a count that happens to equal it, unless `--keep` matches it.
 - **The number after "process"** is taken for a process number unless the line shows otherwise: "process" is in a path, follows a word such as "to" or "cannot", or ends a phrase with a colon, or the number starts a longer word or is followed by a plural. So "batch process 17 failed" and "batch process 18 failed" are the same failure, and "stuck process: 812" is new with each number.
-- **A number before a word such as "Killed"** is kept after a first word that names a code, as in "errno: 32 Broken pipe". It's kept too if a time or a tag comes before the shell's name, as in "06:06:11 bash: 812 Killed", which is new with each number.
+- **A number before a word such as "Killed"** is kept if a time or a tag comes before the shell's name, as in "06:06:11 bash: 812 Killed", which is new with each number.
 - **A number in brackets** is a process number only with three digits or more and a colon after it, and straight after a name or a time, which may be in square brackets with no words before it. So "rows[812]: bad" and "rows[813]: bad" are the same failure, as are "[06:06:11] [500]: no" and "[06:06:11] [401]: no", with or without the time's brackets. "backup [812]: no", "[INFO 06:06:11] [812]: no" and PostgreSQL's "06:06:11 UTC [812] ERROR" are new with each number. So are the bare numbers in nginx's "812#812:", in Ruby's and glog's log lines, and in job.812.lock.
 - **These are also taken for the same failure:** /tmp/www.example.com.pem and /tmp/api.example.com.pem, "HTTPError[404]:" and "HTTPError[500]:", and the PCI addresses 03:00.0 and 04:00.0. So is another number where it can pass for part of a date: the last in "2027-01-06 06:06:11 -1205" and "Jan 6 06:06:11 2002", and the first in "exit 1 Jan 6".
 - **These are also new on every run:**
@@ -87,10 +78,8 @@ These are settled, and so are the known limits among them.
 - Runs of one job may overlap, and are recorded in the order that they end. One that can't get the history's lock in 30 s does without the history. But a success is missed if it ends while another run is still printing the job's first failure.
 - A run in which hush is killed before it has saved or printed anything isn't counted.
 - If hush is killed just as it tests whether a folder keeps files private, an empty `.hush-*` file is left there.
-- Histories hold each incident's last line of output that isn't skipped, and a hash of each counted line of the last failure. They don't hold the command line.
-- A history folder that another user may have planted is refused as "access is denied". That's one that belongs, or whose link belongs, to someone other than me, root and the owner of the folder above, unless the folder above is root's and only root can write to it, or I'm not root and it's mine and not world-writable. It's also any link in a world-writable folder that isn't sticky. `--state .` is never refused for this.
-- Only the history folder and the one above it are checked. Whoever owns /tmp/theirs can tamper with `--state /tmp/theirs/state`. Checking further up would refuse root a history in a user's home.
-- A disk that ignores modes, such as FAT, may open every file to other users. Silence needs a history, and a history there can't be private. Privacy wins: none is saved, so every failure is printed, with a warning.
+- An incident's summary is its last line of output that isn't skipped. A history doesn't hold the command line.
+- A history folder that another user may have planted is refused as "access is denied". That's one that belongs, or whose link belongs, to someone other than me, root and the owner of the folder above, unless the folder above is root's and only root can write to it, or I'm not root and it's mine and not world-writable. It's also any link in a world-writable folder that isn't sticky. `--state .` is never refused for this. No folder further up is checked, since that would refuse root a history in a user's home.
 - A link that's inside /tmp or `$TMPDIR` and leads out of it isn't followed. A history behind one can't be used, and the runtime also says why on standard error.
 
 ### Running the job
