@@ -141,6 +141,7 @@ fn is_shell_report(before: [u8], after: [u8]) -> Bool {
 // Returns what follows this outcome, if `text` starts with it. Bash may run a long one straight
 // into the command, but a single everyday word has to be whole.
 fn Outcome.strip_from(self, text: [u8]) -> [u8]? {
+  if text.first() != @words.get(0) { return none }  // This is only for speed.
   (lead, after_number) = @words.cut('#')
   var rest = try text.strip_prefix(lead)
   if after_number is some(close) {
