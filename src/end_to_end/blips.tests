@@ -4,8 +4,8 @@ import io
 import tasks
 import server/scenarios { CommandResult, run_command }
 import /src/main {
-  backup_ends, counted_in, expect_refusal, report_after, run_backup, run_without_reader, set_time,
-  state_folder, with_tool,
+  backup_ends, counted_in, expect_refusal, full_failure, report_after, run_backup,
+  run_without_reader, set_time, state_folder, with_tool,
 }
 
 with scenarios
@@ -74,9 +74,24 @@ test "whatever fails as a blip ends, the next failure is new unless the run show
       result != CommandResult {}
     }
 
+    // Only a longer outage has a notice, and only a run in trouble leaves that to the next.
     next = run_backup(1, "disk full")
+    had_trouble = result.exit_code != 0 or result.stdout.contains("WARNING")
     expect not next.contains("RECOVERED")
+      or (not is_blip and had_trouble and next.starts_with("RECOVERED: backup\nAn interrupted run"))
     if result == CommandResult {} { expect next.starts_with("NEW FAILURE") }
+  })
+}
+
+test "if a job hangs past its --blip and hush is then killed, the next run prints the recovery" {
+  with_tool(() => {
+    _ = run_backup(1, "disk full")
+    backup_ends(0)
+    faults = "hangs(child_halfway, 1), crash(Stdout.write_unbuffered, 1)"
+    expect simulate(replay: faults, () => run_command("--blip 1h backup")).exit_code == 137
+    next = run_backup(1, "disk full")
+    expect next.starts_with("RECOVERED: backup\nAn interrupted run")
+    expect next.ends_with("NEW FAILURE: backup\n{full_failure}")
   })
 }
 
